@@ -1,0 +1,40 @@
+// Small trees for the tests of every module.
+import ./listing { Listing, Row }
+import ./tree { Node }
+
+// Reads a sketch such as "docs/a=10 docs/b=5 empty/ locked?". Each word is a file and its size, an
+// empty folder or an unreadable one. The words for one folder have to be next to each other.
+pub fn listing_of(sketch: Str) -> Listing {
+  var rows = List<Row>(), previous = List<Str>()
+  for word in sketch.words() {
+    (path, size) = word.cut('=')
+    names = path.trim_suffix("/").split('/').list()
+    for index, name in names {
+      if previous.first_items(index + 1) == names[..index + 1] { continue }
+      found: listing.Found = if name.ends_with("?") {
+        :unreadable
+      } else if index == names.size - 1 and size is some(digits) {
+        :file(digits.to_int() else panic("not a size: {word}"))
+      } else {
+        :folder
+      }
+
+      rows.push(Row { depth: index + 1, name: name.trim_suffix("?"), found })
+    }
+
+    previous = names
+  }
+
+  Listing { folder: "/drive", scanned: Moment.epoch(), rows }
+}
+
+pub fn tree_of(sketch: Str) -> Node { listing_of(sketch).to_tree() }
+
+pub fn find(top: Node, path: Str) -> Node {
+  var node = top
+  for name in path.split('/') {
+    node = (node.children.first_where(child => child.name == name) else panic("no {path}")).value
+  }
+
+  node
+}

@@ -1,0 +1,61 @@
+// Files and folders with their sizes. A folder's totals always follow from what's in it.
+
+pub type ByteCount = Int where it >= 0
+
+pub type Kind =
+  | file
+  | folder
+  // Something that couldn't be read to its end. Its children are what was seen before that.
+  | unreadable
+
+// The sizes add up to more than an Int holds, which is 8 EiB.
+pub data TooLarge {}
+
+pub type Node {
+  pub readonly name: Text,
+  pub readonly kind: Kind,
+  // What couldn't be read isn't in these two, so they're lower bounds unless `is_complete`.
+  pub readonly bytes: ByteCount,
+  pub readonly files: Int,
+  pub readonly is_complete: Bool,
+  pub readonly children: List<Frozen<Node>>,  // the largest first
+}
+  // A folder's size is exactly that of its contents.
+  claim if @kind is :file { @children.is_empty() } else { @bytes == total_bytes(@children) }
+  // Whatever holds something unreadable is marked too.
+  claim @is_complete == (@kind is not :unreadable and @children.all(child => child.is_complete))
+
+pub spec fn total_bytes(nodes: [Frozen<Node>]) -> Int { nodes.sum(node => node.bytes) }
+
+pub fn Node.file(name: Str, bytes: ByteCount) -> Node {
+  Node { name, kind: :file, bytes, files: 1, is_complete: true, children: [] }
+}
+
+pub fn Node.holding(name: Str, kind: Kind, take children: List<Frozen<Node>>) -> Node {
+  proved require kind is not :file
+  claim fails == (total_bytes(old children) > Int.max_value())
+  claim if succeeds {
+    result.kind == kind and is_permutation(result.children, old children)
+  }
+
+  claim if succeeds { result.bytes == total_bytes(old children) }
+
+  children.sort_by_int(child => -child.bytes)
+  Node {
+    name,
+    kind,
+    bytes: add_up(children),
+    files: children.sum(child => child.files),
+    is_complete: kind is not :unreadable and children.all(child => child.is_complete),
+    children,
+  }
+}
+
+fn add_up(nodes: [Frozen<Node>]) -> ByteCount {
+  claim fails == (total_bytes(nodes) > Int.max_value())
+  claim if succeeds { result == total_bytes(nodes) }
+
+  var total: ByteCount = 0
+  for node in nodes { total = total.checked_add(node.bytes) else fail TooLarge {} }
+  total
+}
