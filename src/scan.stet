@@ -1,0 +1,71 @@
+// Lists everything below a folder. It opens no file, follows no link and changes nothing.
+import file_trees { WalkEntry }
+import io
+import system
+import ./listing { Depth, Found, Listing, Row }
+import ./tree { ByteCount }
+
+// Fails only if the folder itself can't be read. `on_progress` gets the number of rows so far.
+pub fn scan(path: Path, on_progress: fn(Size)) -> Listing {
+  top = io.Folder.open_to_read(path)
+  scanned = Clock.now()
+  var progress = Progress {}
+  file_trees.walk_in(top, entry => {
+    if entry.depth == 0 and entry.event is :failed(reason) { fail io.error(path, reason) }
+    on_progress(progress.rows.size)
+    progress.visit(entry)
+  })
+
+  folder = match Disk.real_path(path) {
+    :ok(full_path) => full_path
+    :failed(reason) => fail io.error(path, reason)
+  }
+
+  Listing { folder, scanned, rows: progress.rows }
+}
+
+type Progress {
+  rows: List<Row> = [],
+  open_folders: List<Size> = [],  // the row of the latest folder at each depth
+}
+
+fn Progress.visit(edit self, entry: WalkEntry) -> file_trees.WalkAction {
+  match entry.event {
+    :found(:folder) if entry.depth == listing.max_levels => {
+      @add(entry, :unreadable)
+      return :skip
+    }
+    :found(:folder) => @add(entry, :folder)
+    :found(_) => if measure(entry) is some(found) { @add(entry, found) }
+    :failed(_) => @mark_unreadable(entry)
+    :leaving(_) => {}
+  }
+
+  :enter
+}
+
+fn Progress.add(edit self, entry: WalkEntry, found: Found) {
+  depth: Depth = entry.depth
+  @open_folders.truncate(depth - 1)
+  if found is :folder { @open_folders.push(@rows.size) }
+  @rows.push(Row { depth, name: system.decode_file_name(entry.name), found })
+}
+
+// A walk can fail on a folder before it has reported it, just after, or partway through it.
+fn Progress.mark_unreadable(edit self, entry: WalkEntry) {
+  if @open_folders.get(entry.depth - 1) is some(at)
+      and @rows[at].name == system.decode_file_name(entry.name) {
+    @rows[at].found = :unreadable
+  } else {
+    @add(entry, :unreadable)
+  }
+}
+
+// Returns none if the file has been removed since its folder was listed.
+fn measure(entry: WalkEntry) -> Found? {
+  metadata = try (file_trees.metadata_of(entry) catch _ { return :unreadable })
+
+  // If a folder has taken the file's place, the walk won't enter it.
+  if metadata.kind is :folder { return :unreadable }
+  if ByteCount.of(metadata.size) is some(bytes) { :file(bytes) } else { :unreadable }
+}
