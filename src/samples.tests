@@ -38,3 +38,8 @@ pub fn find(top: Node, path: Str) -> Node {
 
   node
 }
+
+// A sketch of `count` files of the same size, named f0, f1 and so on.
+pub fn many_files(count: Size, bytes: Int) -> Text {
+  List.filled_by(count, index => "f{index}={bytes}").join(" ")
+}

@@ -7,6 +7,8 @@ pub type Kind =
   | folder
   // Something that couldn't be read to its end. Its children are what was seen before that.
   | unreadable
+  // Some of a folder's children, which are too small to draw one by one. It has no name.
+  | gathered
 
 // The sizes add up to more than an Int holds, which is 8 EiB.
 pub data TooLarge {}

@@ -1,0 +1,106 @@
+// Decides which of a folder's children are drawn, gathers the rest, and gives each block its place.
+import ./rect { Rect }
+import ./squarify
+import ./tree { Node, total_bytes }
+
+// A child is drawn if its share comes to this many cells, which is about a box with a short name.
+const min_cells = 16
+
+// A gathered block whose items are still too small when it's opened is split into this many.
+const max_batches = 8
+
+pub data Tile { node: Frozen<Node>, rect: Rect }
+
+// Returns the tiles for what's in `parent`, the largest first.
+pub fn lay_out(parent: Node, area: Rect) -> List<Tile> {
+  require not parent.children.is_empty(), area.width > 0 and area.height > 0
+  claim rect.fill(result.map(tile => tile.rect), area)
+  claim every tile in result { tile.rect.width > 0 and tile.rect.height > 0 }
+  claim total_bytes(result.map(tile => tile.node)) == parent.bytes
+  claim result.all(tile => tile.node.is_complete) == parent.children.all(child => child.is_complete)
+
+  var blocks = choose_blocks(parent, area.cells())
+  blocks.sort_by_int(block => -block.bytes)
+  rects = squarify.divide(area, blocks.map(block => weight(block, parent, area.cells())))
+  tiles = List.filled_by(blocks.size, index => Tile { node: blocks[index], rect: rects[index] })
+  prove tiles.map(tile => tile.node) == blocks
+  tiles
+}
+
+// Returns how many cells a block should get. The few blocks that are drawn though they're too
+// small get enough for a label.
+fn weight(block: Node, parent: Node, cells: Int) -> F64 {
+  share = if parent.bytes == 0 { 0.0 } else { F64(block.bytes) / F64(parent.bytes) }
+  max(share * F64(cells), F64((cells / 20).clamp(3, min_cells)))
+}
+
+fn choose_blocks(parent: Node, cells: Int) -> List<Frozen<Node>> {
+  proved require not parent.children.is_empty() and cells > 0
+  claim 1 <= result.size <= cells
+  claim stands_for(result, parent.children)
+
+  (blocks, small) = sift(parent, cells)
+  if small.is_empty() { return blocks }
+  gathered = as_one_block(small)
+
+  // Without this, opening a block of many equal files would show the same block again.
+  batch_count = min(max_batches, cells / min_cells)
+  if parent.kind is :gathered and gathered.bytes >= parent.bytes / 2 and batch_count >= 2 {
+    return batches(parent.children, batch_count)
+  }
+
+  blocks + [gathered]
+}
+
+// The blocks have all of the nodes' bytes, and hide nothing that's unreadable.
+spec fn stands_for(blocks: [Frozen<Node>], nodes: [Frozen<Node>]) -> Bool {
+  total_bytes(blocks) == total_bytes(nodes)
+    and blocks.all(block => block.is_complete) == nodes.all(node => node.is_complete)
+}
+
+// Returns the children to draw, and the others.
+fn sift(parent: Node, cells: Int) -> (List<Frozen<Node>>, List<Frozen<Node>>) {
+  proved require cells > 0
+  claim result.0.size <= cells / min_cells
+  claim result.0.size + result.1.size == parent.children.size
+  claim stands_for(result.0 + result.1, parent.children)
+
+  room = cells / min_cells
+  var drawn = List<Frozen<Node>>(), small = List<Frozen<Node>>(), room_for_unknown = room / 8
+  for child in parent.children {
+    is_large = i128(child.bytes) * i128(cells) >= i128(parent.bytes) * min_cells
+    if drawn.size < room and is_large {
+      drawn.push(child)
+    } else if drawn.size < room and room_for_unknown > 0 and not child.is_complete {
+      // What couldn't be read only looks small.
+      room_for_unknown -= 1
+      drawn.push(child)
+    } else {
+      small.push(child)
+    }
+  }
+
+  (drawn, small)
+}
+
+fn batches(nodes: [Frozen<Node>], max_count: Int) -> List<Frozen<Node>> {
+  proved require not nodes.is_empty() and max_count > 0
+  claim 1 <= result.size <= max_count
+  claim stands_for(result, nodes)
+
+  if max_count == 1 or nodes.size == 1 { return [as_one_block(nodes)] }
+  first_size = max(nodes.size / max_count, 1)
+  [as_one_block(nodes[..first_size])] + batches(nodes[first_size..], max_count - 1)
+}
+
+// A single item takes no more room than a block for it would, so it's drawn as itself.
+fn as_one_block(nodes: [Frozen<Node>]) -> Frozen<Node> {
+  claim stands_for([result], nodes)
+
+  if nodes is [only] { return only }
+  block = Node.holding("", :gathered, copy nodes) catch _ {
+    panic("a part is larger than its folder")
+  }
+
+  Frozen.of(block)
+}
