@@ -9,6 +9,7 @@ import extra/term_ui as ui
 import ./app { App }
 import ./listing { Listing }
 import ./scan
+import ./tree { Node }
 import ./view
 
 // Maps the disk space in a folder, or in a saved listing of one.
@@ -32,9 +33,11 @@ const time_to_stop = 5s
 // Takes over the terminal, runs the view until it ends, and then puts the terminal back.
 fn run_on_screen(edit app: App) -> ui.Ending {
   (ending, received) = terminal.full_screen(time_to_stop, screen => with ScreenIo = screen.io() {
-    ui.run(edit app, (edit draft, edit provider) => with ui.View = edit provider {
-      view.show(edit draft)
-    })
+    ui.run(
+      edit app,
+      ui.Options { uses_mouse: false },
+      (edit draft, edit provider) => with ui.View = edit provider { view.show(edit draft) },
+    )
   })
 
   // If a signal stopped the program, it exits by that signal once main has returned.
@@ -68,9 +71,31 @@ fn scan_and_save(folder: Path, file: Path) {
   save_listing(scanned, file)
   unreadable = scanned.rows.count(row => row.found is :unreadable)
   if unreadable > 0 {
-    io.print_error(
-      "treemap: couldn't read {unreadable.with_noun("item", "items")}, saved as unknown"
-    )
+    io.print_error("treemap: couldn't read {unreadable.with_noun("item")}, saved as unknown")
+  }
+}
+
+fn read_listing(file: Path) -> Listing {
+  saved = io.read(file) catch e { fail Failure { message: "can't read {e}" } }
+  Listing.decode(saved) catch e {
+    fail Failure { message: "{file.display()} isn't a saved listing, or is damaged: {e}" }
+  }
+}
+
+fn open(path: Path) -> Listing {
+  stat = io.stat(path) catch e { fail Failure { message: "can't read {e}" } }
+  if stat?.kind is some(:folder) { scan_folder(path) } else { read_listing(path) }
+}
+
+fn tree_of(opened: Listing) -> Node {
+  opened.to_tree() catch e {
+    problem: LogLine = match e {
+      listing.Damage(:outside_any_folder(name)) => "is damaged: {name} is in no folder"
+      listing.Damage(:listed_twice(name)) => "is damaged: {name} is in one folder twice"
+      tree.TooLarge(_) => "adds up to more than 9.2 EB"
+    }
+
+    fail Failure { message: "the listing of {opened.folder} {problem}" }
   }
 }
 
@@ -80,7 +105,12 @@ fn run(options: Options) -> u8 {
     return 0
   }
 
-  var app = App.new()
+  // This comes before the scan, which may be long.
+  if not Terminal.is_terminal(:output) {
+    fail Failure { message: "can't use the terminal: the map needs one, though --save doesn't" }
+  }
+
+  var app = App.new(tree_of(open(options.path.path())))
   ending = run_on_screen(edit app) catch e {
     fail Failure { message: "can't use the terminal: {e}" }
   }

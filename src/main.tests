@@ -88,3 +88,29 @@ test "it says so if there's no terminal" with scenarios {
     expect result.exit_code == 1 and result.stderr.contains("can't use the terminal")
   })
 }
+
+test "a saved listing shows the same map as its folder" with scenarios {
+  scenarios.run(main, autostart: false, () => {
+    write_drive()
+    expect run_command("drive --save a.json") == CommandResult {}
+    scanned = screen(start_and_wait("drive", "clip.mp4"))
+    expect screen(start_and_wait("a.json", "clip.mp4")) == scanned
+  })
+}
+
+test "what isn't a whole listing is refused, with the reason" with scenarios {
+  scenarios.run(main, autostart: false, () => {
+    write_file("cut.json", listing_of("a=1 b=2").encode().trim_suffix("]}"))
+    write_file("twice.json", listing_of("a=1 b=2 a=1").encode())
+    write_file("huge.json", listing_of("a={Int.max_value()} b=1").encode())
+    for (file, reason) in [
+      ("cut.json", "isn't a saved listing, or is damaged"),
+      ("twice.json", "in one folder twice"),
+      ("huge.json", "adds up to more than"),
+      ("gone.json", "no such file or folder"),
+    ] {
+      result = run_command(file, has_terminal: true)
+      expect result.exit_code == 1 and (result.stdout + result.stderr).contains(reason)
+    }
+  })
+}

@@ -37,3 +37,8 @@ pub fn Rect.cut(self, axis: Axis, at: Size) -> (Rect, Rect) {
     :down => (Rect { ..self, height: at }, Rect { ..self, y: @y + at, height: @height - at })
   }
 }
+
+// Returns what's left inside a border of one cell, which may be nothing.
+pub fn Rect.inside(self) -> Rect {
+  Rect { x: @x + 1, y: @y + 1, width: max(@width - 2, 0), height: max(@height - 2, 0) }
+}

@@ -9,11 +9,15 @@ const min_cells = 16
 // A gathered block whose items are still too small when it's opened is split into this many.
 const max_batches = 8
 
-pub data Tile { node: Frozen<Node>, rect: Rect }
+// A folder's contents are drawn inside it if there's this much room.
+const min_nested_width = 10
+const min_nested_height = 3
+
+data Tile { node: Frozen<Node>, rect: Rect }
 
 // Returns the tiles for what's in `parent`, the largest first.
-pub fn lay_out(parent: Node, area: Rect) -> List<Tile> {
-  require not parent.children.is_empty(), area.width > 0 and area.height > 0
+fn lay_out(parent: Node, area: Rect) -> List<Tile> {
+  proved require not parent.children.is_empty(), area.width > 0 and area.height > 0
   claim rect.fill(result.map(tile => tile.rect), area)
   claim every tile in result { tile.rect.width > 0 and tile.rect.height > 0 }
   claim total_bytes(result.map(tile => tile.node)) == parent.bytes
@@ -103,4 +107,28 @@ fn as_one_block(nodes: [Frozen<Node>]) -> Frozen<Node> {
   }
 
   Frozen.of(block)
+}
+
+// A tile, with the tiles that are drawn inside its border.
+pub data Block { node: Frozen<Node>, rect: Rect, contents: List<Block> }
+
+// Lays out `parent`, and then each folder in it, for as many levels as there's room for. If nothing
+// is in it, it's drawn itself.
+pub fn nest(parent: Frozen<Node>, area: Rect) -> List<Block> {
+  claim rect.fill(result.map(block => block.rect), area)
+
+  if area.width == 0 or area.height == 0 { return [] }
+  if parent.children.is_empty() { return [Block { node: parent, rect: area, contents: [] }] }
+  lay_out(parent.value, area).map(tile => {
+    Block { node: tile.node, rect: tile.rect, contents: contents_of(tile) }
+  })
+}
+
+fn contents_of(tile: Tile) -> List<Block> {
+  claim result.is_empty() or rect.fill(result.map(block => block.rect), tile.rect.inside())
+
+  if tile.node.kind is not :folder or tile.node.children.is_empty() { return [] }
+  inside = tile.rect.inside()
+  if inside.width < min_nested_width or inside.height < min_nested_height { return [] }
+  nest(tile.node, inside)
 }

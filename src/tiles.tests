@@ -83,3 +83,14 @@ test "every cell is covered once, and every file is in one tile" (
   expect layers.all(count => count == 1)
   expect names.sorted() == top.children.map(child => copy child.name).sorted()
 }
+
+test "folders are nested inside their borders until there's no room" {
+  var blocks = nest(Frozen.of(tree_of("a/b/c/d/e=1")), Rect { x: 0, y: 0, width: 40, height: 8 })
+  var seen = List<Text>()
+  while blocks is [only] {
+    seen.push("{only.node.name} {only.rect.x},{only.rect.y} {only.rect.width}x{only.rect.height}")
+    blocks = copy only.contents
+  }
+
+  expect seen.join("; ") == "a 0,0 40x8; b 1,1 38x6; c 2,2 36x4"
+}

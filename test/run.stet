@@ -2,6 +2,7 @@
 //
 // Keep this to starting, a key or two and quitting. Test whole screens with a ui.Session.
 import exec
+import io
 import net
 import settings
 import tasks
@@ -16,6 +17,9 @@ fn wait_for(terminal: net.Conn, edit screen: tui.Pane, text: Str) {
 }
 
 fn main() {
+  io.make_folders("drive/video")
+  io.save("drive/video/clip.mp4", "x".repeat(6000))
+
   program = settings.program("PROGRAM") else panic("PROGRAM isn't set")
   options = exec.Start {
     input: :terminal,
@@ -25,12 +29,10 @@ fn main() {
     input_permit: exec.any_input(),
   }
 
-  :started(child) = exec.start("{program} .", options) else panic("it didn't start")
+  :started(child) = exec.start("{program} drive", options) else panic("it didn't start")
   terminal = Exec.stream(child, :input) else panic("it has no terminal")
   var screen = tui.Pane.new(80, 24, 0)
-  wait_for(terminal, edit screen, "Count: 0")
-  terminal.add("+".bytes)
-  wait_for(terminal, edit screen, "Count: 1")
+  wait_for(terminal, edit screen, "clip.mp4")
   terminal.add("q".bytes)
 
   // Read to the end, since it can't end while the terminal's buffer is full.

@@ -1,0 +1,41 @@
+// The words and numbers that describe a node.
+import printf
+import extra/tui
+import ./tree { Node }
+
+pub fn size_text(bytes: Int) -> Text { printf.format_size(bytes, :decimal) }
+
+pub fn name_of(node: Node) -> Text {
+  match node.kind {
+    :file => node.name
+    :folder | :unreadable => if node.name.ends_with("/") { node.name } else { "{node.name}/" }
+    :gathered => "{node.children.size.with_commas()} small items"
+  }
+}
+
+// Returns the best name that fits. Its mark comes first, so that it's the last thing to be cut off.
+pub fn title(node: Node, columns: Size) -> Text {
+  mark = if node.is_complete { "" } else { "?" }
+  if columns <= 1 and not mark.is_empty() { return tui.truncate(mark, columns) }
+  var names: List<Text> = [name_of(node)]
+  if node.kind is :gathered {
+    names += ["{node.children.size} small", "×{node.children.size}"]
+  }
+
+  name = names.first_where(name => tui.display_width("{mark}{name}") <= columns)
+  tui.truncate("{mark}{name else names[names.size - 1]}", columns)
+}
+
+// The figures to show beside a title, the most important first.
+pub fn figures(node: Node) -> List<Text> {
+  if node.is_complete { return [size_text(node.bytes)] }
+  [if node.bytes == 0 { "unknown" } else { "≥{size_text(node.bytes)}" }]
+}
+
+// Everything but the name, for a line of its own.
+pub fn details(node: Node) -> Text {
+  if node.kind is :unreadable and node.bytes == 0 { return "size unknown: it couldn't be read" }
+  var text = node.bytes.with_noun("byte")
+  if node.kind is not :file { text.add(" in {node.files.with_noun("file")}") }
+  if node.is_complete { text } else { "at least {text}, and more that couldn't be read" }
+}

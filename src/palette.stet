@@ -1,0 +1,50 @@
+// The colors of the map. Labels say everything that colors do, for a terminal that has none.
+import extra/tui { Color }
+import ./tree { Node }
+
+type Rgb = (u8, u8, u8)
+
+const hues: [Rgb; 6] = [
+  (30, 70, 120),
+  (25, 95, 80),
+  (115, 80, 25),
+  (110, 50, 75),
+  (70, 95, 35),
+  (30, 90, 110),
+]
+
+const white: Rgb = (255, 255, 255)
+const gray: Rgb = (70, 72, 78)
+const violet: Rgb = (95, 55, 145)
+
+pub const ink: Color = :rgb(255, 255, 255)
+
+// `family` is the position of the outermost block around the node, and `level` is how many blocks
+// are around it.
+pub fn background(node: Node, family: Size, level: Size) -> Color {
+  color(shade(node, family, level))
+}
+
+pub fn border(node: Node, family: Size, level: Size) -> Color {
+  color(blend(shade(node, family, level), white, 0.4))
+}
+
+fn shade(node: Node, family: Size, level: Size) -> Rgb {
+  base = match node.kind {
+    :unreadable => violet
+    :gathered => gray
+    :file | :folder => hues[family % hues.size]
+  }
+
+  blend(base, white, 0.06 * F64(min(level, 4)))
+}
+
+fn blend(from: Rgb, to: Rgb, amount: F64) -> Rgb {
+  (mix(from.0, to.0, amount), mix(from.1, to.1, amount), mix(from.2, to.2, amount))
+}
+
+fn mix(from: u8, to: u8, amount: F64) -> u8 {
+  u8((F64(from) + (F64(to) - F64(from)) * amount).to_int_clamped(0, 255))
+}
+
+fn color(rgb: Rgb) -> Color { :rgb(rgb.0, rgb.1, rgb.2) }
