@@ -1,23 +1,74 @@
 // What the user is looking at. This module knows nothing about the terminal.
-import ./rect { Rect }
+import ./rect { Direction, Rect }
 import ./tiles { Block }
 import ./tree { Node }
 
 pub type App {
-  pub readonly top: Frozen<Node>,
-  area: Rect,
+  // The top folder, and then each node that has been zoomed into. The last one fills the map.
+  pub readonly trail: List<Frozen<Node>>,
+  pub readonly area: Rect,
   pub readonly blocks: Frozen<List<Block>>,
+  // The selection is kept by name, because a resize changes what's gathered.
+  selected_name: Text?,
 }
+  claim not @trail.is_empty()
   claim rect.fill(@blocks.value.map(block => block.rect), @area)
 
 // It has no blocks until it's given a size.
 pub fn App.new(take top: Node) -> App {
-  App { top: Frozen.of(top), area: Rect { x: 0, y: 0, width: 0, height: 0 }, blocks: Frozen.of([]) }
+  App {
+    trail: [Frozen.of(top)],
+    area: Rect { x: 0, y: 0, width: 0, height: 0 },
+    blocks: Frozen.of([]),
+    selected_name: none,
+  }
 }
+
+pub fn App.current(self) -> Frozen<Node> { @trail[@trail.size - 1] }
+
+// Returns the position of the selected block. It's the largest until the user chooses another.
+pub fn App.selected(self) -> Size? {
+  if @blocks.value.is_empty() { return none }
+  name = @selected_name else return 0
+  @blocks.value.find_where(block => block.node.value.stands_for(name))
+}
+
+pub fn App.selected_node(self) -> Frozen<Node>? { @blocks.value[try @selected()].node }
 
 pub fn App.resize(edit self, width: Size, height: Size) {
   area = Rect { x: 0, y: 0, width, height }
   if area == @area { return }
-  @blocks = Frozen.of(tiles.nest(@top, area))
+  @blocks = Frozen.of(tiles.nest(@current(), area))
   @area = area
+}
+
+pub fn App.move(edit self, direction: Direction) {
+  from = @selected() else return
+  rects = @blocks.value.map(block => block.rect)
+  to = rect.neighbor(rects, rects[from], direction) else return
+  @selected_name = @blocks.value[to].node.value.first_name()
+}
+
+pub fn App.zoom_in(edit self) {
+  node = @selected_node() else return
+  if @current().children.is_empty() { return }
+  @trail.push(node)
+  @show_current(none)
+}
+
+pub fn App.zoom_out(edit self) { @zoom_out_to(@trail.size - 1) }
+
+pub fn App.zoom_to_top(edit self) { @zoom_out_to(1) }
+
+// Keeps this many levels of the trail, and selects the way back in.
+fn App.zoom_out_to(edit self, levels: Size) {
+  if levels == 0 or levels >= @trail.size { return }
+  came_from = @trail[levels].value.first_name()
+  @trail.truncate(levels)
+  @show_current(came_from)
+}
+
+fn App.show_current(edit self, take selected_name: Text?) {
+  @blocks = Frozen.of(tiles.nest(@current(), @area))
+  @selected_name = selected_name
 }

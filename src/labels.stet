@@ -13,6 +13,21 @@ pub fn name_of(node: Node) -> Text {
   }
 }
 
+// Returns the path that a trail of zooms leads to. If it's too long, its start is left out.
+pub fn path_of(trail: [Frozen<Node>], columns: Size) -> Text {
+  var path = ""
+  for index, node in reverse trail {
+    is_last = index == trail.size - 1
+    if node.kind is :gathered and not is_last { continue }
+    longer = name_of(node.value) + path
+    room = if index == 0 { columns } else { columns - "…/".char_count() }
+    if not is_last and tui.display_width(longer) > room { return "…/{path}" }
+    path = longer
+  }
+
+  path
+}
+
 // Returns the best name that fits. Its mark comes first, so that it's the last thing to be cut off.
 pub fn title(node: Node, columns: Size) -> Text {
   mark = if node.is_complete { "" } else { "?" }
@@ -37,5 +52,5 @@ pub fn details(node: Node) -> Text {
   if node.kind is :unreadable and node.bytes == 0 { return "size unknown: it couldn't be read" }
   var text = node.bytes.with_noun("byte")
   if node.kind is not :file { text.add(" in {node.files.with_noun("file")}") }
-  if node.is_complete { text } else { "at least {text}, and more that couldn't be read" }
+  if node.is_complete { text } else { "{text}, plus what couldn't be read" }
 }

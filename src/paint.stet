@@ -4,38 +4,57 @@ import ./labels
 import ./palette
 import ./tiles { Block }
 
-pub fn paint_map(edit screen: Frame, blocks: [Block]) {
-  for family, block in blocks { paint_block(edit screen, block, family, 0) }
+// The pieces of a border. `flat` and `upright` are for a block that's one cell thick.
+table Line | top: [Str; 3]   | side: Str | bottom: [Str; 3] | flat: [Str; 3]  | upright: Str {
+  single   | ["┌", "─", "┐"] | "│"       | ["└", "─", "┘"]  | ["[", " ", "]"] | "┊"
+  double   | ["╔", "═", "╗"] | "║"       | ["╚", "═", "╝"]  | ["«", "═", "»"] | "║"
+}
+
+pub fn paint_map(edit screen: Frame, blocks: [Block], selected: Size?) {
+  for family, block in blocks {
+    paint_block(edit screen, block, family, 0, selected == family)
+  }
 }
 
 // Each block is drawn on a frame of its own, so that no name can spill into its neighbor.
-fn paint_block(edit screen: Frame, block: Block, family: Size, level: Size) {
-  background = palette.background(block.node.value, family, level)
-  border = Style { color: palette.border(block.node.value, family, level), background }
-  text = Style { color: palette.ink, background, bold: level == 0 }
+fn paint_block(edit screen: Frame, block: Block, family: Size, level: Size, is_selected: Bool) {
+  node = block.node.value
+  background = palette.background(node, family, level)
+  faint = Style { color: palette.border(node, family, level), background }
+  bright = Style { color: palette.ink, background }
 
   var frame = Frame.new((block.rect.width, block.rect.height))
-  draw_box(edit frame, if block.node.kind is :unreadable { "░" } else { " " }, border)
-  draw_label(edit frame, block, text)
+  filler = (if node.kind is :unreadable { "░" } else { " " }).repeat(frame.columns)
+  for row in 0..frame.rows { frame.put(0, row, filler, faint) }
+  if is_selected {
+    draw_border(edit frame, :double, Style { ..bright, bold: true })
+  } else {
+    draw_border(edit frame, :single, faint)
+  }
+
+  draw_label(edit frame, block, Style { ..bright, bold: level == 0, reverse: is_selected })
   screen.put_frame(block.rect.x, block.rect.y, frame)
-  for inner in block.contents { paint_block(edit screen, inner, family, level + 1) }
+  for inner in block.contents { paint_block(edit screen, inner, family, level + 1, false) }
 }
 
-fn draw_box(edit frame: Frame, filler: Str, style: Style) {
-  for row in 0..frame.rows {
-    (left, middle, right) = if frame.rows == 1 {
-      ("[", filler, "]")
-    } else if row == 0 {
-      ("┌", "─", "┐")
-    } else if row == frame.rows - 1 {
-      ("└", "─", "┘")
-    } else {
-      ("│", filler, "│")
+fn draw_border(edit frame: Frame, line: Line, style: Style) {
+  if frame.columns == 1 {
+    for row in 0..frame.rows { frame.put(0, row, line.upright, style) }
+  } else if frame.rows == 1 {
+    draw_edge(edit frame, 0, line.flat, style)
+  } else {
+    for row in 1..frame.rows - 1 {
+      for column in [0, frame.columns - 1] { frame.put(column, row, line.side, style) }
     }
 
-    line = if frame.columns == 1 { "┊" } else { "{left}{middle.repeat(frame.columns - 2)}{right}" }
-    frame.put(0, row, line, style)
+    draw_edge(edit frame, 0, line.top, style)
+    draw_edge(edit frame, frame.rows - 1, line.bottom, style)
   }
+}
+
+fn draw_edge(edit frame: Frame, row: Int, pieces: [Str; 3], style: Style) {
+  [left, middle, right] = pieces
+  frame.put(0, row, "{left}{middle.repeat(frame.columns - 2)}{right}", style)
 }
 
 fn draw_label(edit frame: Frame, block: Block, style: Style) {
@@ -59,7 +78,7 @@ fn draw_label(edit frame: Frame, block: Block, style: Style) {
       title.add(" {figure}")
     }
   } else {
-    draw_figures(edit frame, labels.figures(node), Style { ..style, bold: false })
+    draw_figures(edit frame, labels.figures(node), Style { ..style, bold: false, reverse: false })
   }
 
   frame.put(margin, 0, title, style)

@@ -42,3 +42,18 @@ pub fn Rect.cut(self, axis: Axis, at: Size) -> (Rect, Rect) {
 pub fn Rect.inside(self) -> Rect {
   Rect { x: @x + 1, y: @y + 1, width: max(@width - 2, 0), height: max(@height - 2, 0) }
 }
+
+pub type Direction = left | right | up | down
+
+// Returns which of the parts touches `from` on that side, level with its top left corner, where its
+// label is. Every cut of a map runs right across what it divides, so these steps reach every part.
+pub fn neighbor(parts: [Rect], from: Rect, direction: Direction) -> Size? {
+  (x, y): (Int, Int) = match direction {
+    :left => (from.x - 1, from.y)
+    :right => (from.x + from.width, from.y)
+    :up => (from.x, from.y - 1)
+    :down => (from.x, from.y + from.height)
+  }
+
+  parts.find_where(part => part.x <= x < part.x + part.width and part.y <= y < part.y + part.height)
+}

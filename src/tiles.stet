@@ -41,7 +41,7 @@ fn weight(block: Node, parent: Node, cells: Int) -> F64 {
 fn choose_blocks(parent: Node, cells: Int) -> List<Frozen<Node>> {
   proved require not parent.children.is_empty() and cells > 0
   claim 1 <= result.size <= cells
-  claim stands_for(result, parent.children)
+  claim accounts_for(result, parent.children)
 
   (blocks, small) = sift(parent, cells)
   if small.is_empty() { return blocks }
@@ -57,7 +57,7 @@ fn choose_blocks(parent: Node, cells: Int) -> List<Frozen<Node>> {
 }
 
 // The blocks have all of the nodes' bytes, and hide nothing that's unreadable.
-spec fn stands_for(blocks: [Frozen<Node>], nodes: [Frozen<Node>]) -> Bool {
+spec fn accounts_for(blocks: [Frozen<Node>], nodes: [Frozen<Node>]) -> Bool {
   total_bytes(blocks) == total_bytes(nodes)
     and blocks.all(block => block.is_complete) == nodes.all(node => node.is_complete)
 }
@@ -67,7 +67,7 @@ fn sift(parent: Node, cells: Int) -> (List<Frozen<Node>>, List<Frozen<Node>>) {
   proved require cells > 0
   claim result.0.size <= cells / min_cells
   claim result.0.size + result.1.size == parent.children.size
-  claim stands_for(result.0 + result.1, parent.children)
+  claim accounts_for(result.0 + result.1, parent.children)
 
   room = cells / min_cells
   var drawn = List<Frozen<Node>>(), small = List<Frozen<Node>>(), room_for_unknown = room / 8
@@ -90,7 +90,7 @@ fn sift(parent: Node, cells: Int) -> (List<Frozen<Node>>, List<Frozen<Node>>) {
 fn batches(nodes: [Frozen<Node>], max_count: Int) -> List<Frozen<Node>> {
   proved require not nodes.is_empty() and max_count > 0
   claim 1 <= result.size <= max_count
-  claim stands_for(result, nodes)
+  claim accounts_for(result, nodes)
 
   if max_count == 1 or nodes.size == 1 { return [as_one_block(nodes)] }
   first_size = max(nodes.size / max_count, 1)
@@ -99,7 +99,7 @@ fn batches(nodes: [Frozen<Node>], max_count: Int) -> List<Frozen<Node>> {
 
 // A single item takes no more room than a block for it would, so it's drawn as itself.
 fn as_one_block(nodes: [Frozen<Node>]) -> Frozen<Node> {
-  claim stands_for([result], nodes)
+  claim accounts_for([result], nodes)
 
   if nodes is [only] { return only }
   block = Node.holding("", :gathered, copy nodes) catch _ {

@@ -53,6 +53,16 @@ pub fn Node.holding(name: Str, kind: Kind, take children: List<Frozen<Node>>) ->
   }
 }
 
+// Returns the name of this node, or of the first item that's gathered in it.
+pub fn Node.first_name(self) -> Text {
+  if @kind is :gathered and @children.first() is some(first) { first.name } else { @name }
+}
+
+// Returns whether this is the item with that name, or has it among those that it gathers.
+pub fn Node.stands_for(self, name: Str) -> Bool {
+  if @kind is :gathered { @children.any(child => child.name == name) } else { @name == name }
+}
+
 fn add_up(nodes: [Frozen<Node>]) -> ByteCount {
   claim fails == (total_bytes(nodes) > Int.max_value())
   claim if succeeds { result == total_bytes(nodes) }

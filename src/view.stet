@@ -9,17 +9,39 @@ pub fn show(edit app: App) {
   header(app)
   ui.with_size((columns, rows) => {
     app.resize(columns, rows)
-    ui.canvas((edit frame) => paint.paint_map(edit frame, app.blocks.value))
+    ui.canvas((edit frame) => paint.paint_map(edit frame, app.blocks.value, app.selected()))
   })
 
-  ui.label(labels.details(app.top.value))
+  selection_line(app)
+  ui.label("←↑↓→ move  enter zoom in  esc zoom out  t top  q quit", style: Style { dim: true })
+  handle_keys(edit app)
+}
+
+fn handle_keys(edit app: App) {
+  if ui.is_pressed(:left) { app.move(:left) }
+  if ui.is_pressed(:right) { app.move(:right) }
+  if ui.is_pressed(:up) { app.move(:up) }
+  if ui.is_pressed(:down) { app.move(:down) }
+  if ui.is_pressed(:enter) { app.zoom_in() }
+  if ui.is_pressed(:escape) or ui.is_pressed(:backspace) { app.zoom_out() }
+  if ui.is_pressed(:char('t')) { app.zoom_to_top() }
   if ui.is_pressed(:char('q')) { ui.quit() }
-  ui.label("q quit", style: Style { dim: true })
 }
 
 fn header(app: App) {
+  totals = labels.figures(app.current().value).join("  ")
+  room = max(app.area.width - tui.display_width(totals) - 2, 0)
   ui.row(gap: 2, style: Style { bold: true }, () => {
-    ui.label(labels.name_of(app.top.value), width: :fill)
-    ui.label(labels.figures(app.top.value).join("  "))
+    ui.label(labels.path_of(app.trail, room), width: :fill)
+    ui.label(totals)
+  })
+}
+
+fn selection_line(app: App) {
+  node = app.selected_node() else return ui.label("")
+  ui.row(gap: 2, () => {
+    name = tui.truncate(labels.name_of(node.value), app.area.width / 3)
+    ui.label(name, style: Style { bold: true })
+    ui.label(labels.details(node.value), width: :fill)
   })
 }

@@ -14,25 +14,25 @@ const drive = "docs/a.txt=3000 docs/b.txt=2000 film.mp4=4000 {many_files(9, 100)
 test "the map shows nested boxes, the gathered block and what's unknown" {
   expect render(app_for(drive)).text().trim_end() == """
     /drive/                                  ≥9.9 kB
-    ┌docs/ 5.0 kB─────────┐┌film.mp4─────────┐┌×9──┐
-    │┌a.txt──────┐┌b.txt─┐││                 ││    │
-    ││           ││      │││                 ││    │
-    ││           ││      │││                 ││900B│
-    ││  3.0 kB   ││2.0 kB│││     4.0 kB      ││    │
-    ││           ││      │││                 ││    │
-    ││           ││      │││                 │└────┘
-    ││           ││      │││                 │┌?lo…┐
-    │└───────────┘└──────┘││                 ││░░░░│
-    └─────────────────────┘└─────────────────┘└────┘
-    at least 9,900 bytes in 12 files, and more that…
-    q quit
+    ╔docs/ 5.0 kB═════════╗┌film.mp4─────────┐┌×9──┐
+    ║┌a.txt──────┐┌b.txt─┐║│                 ││    │
+    ║│           ││      │║│                 ││    │
+    ║│           ││      │║│                 ││900B│
+    ║│  3.0 kB   ││2.0 kB│║│     4.0 kB      ││    │
+    ║│           ││      │║│                 ││    │
+    ║│           ││      │║│                 │└────┘
+    ║│           ││      │║│                 │┌?lo…┐
+    ║└───────────┘└──────┘║│                 ││░░░░│
+    ╚═════════════════════╝└─────────────────┘└────┘
+    docs/  5,000 bytes in 2 files
+    ←↑↓→ move  enter zoom in  esc zoom out  t top  …
     """
 }
 
 test "a sliver that holds the small files is still labeled" {
   frame = render(app_for("big=1000000 a=1 b=1 c=1"), size: (80, 24))
-  down = frame.text().lines().map(line => "{line.char_list().get(79) else ' '}")
-  expect down.join("").contains("3 small items")
+  last_column = frame.text().lines().map(line => "{line.char_list().get(79) else ' '}")
+  expect last_column.join("").contains("3 small items")
 }
 
 test "an empty folder is drawn as itself" { expect render(app_for("")).text().contains("0 B") }
@@ -41,7 +41,7 @@ test "a name can't send a command to the terminal, or push its neighbor aside" {
   plain = render(app_for("a=5 b=5")).text().lines()
   for name in ["\x1b[2J\x07", "漢".repeat(40)] {
     odd = render(app_for("{name}=5 b=5")).text()
-    expect not odd.contains("\x1b") and odd.lines()[2..] == plain[2..]
+    expect not odd.contains("\x1b") and odd.lines()[2..11] == plain[2..11]
     expect tui.display_width(odd.lines()[1].cut('b').0) == tui.display_width(plain[1].cut('b').0)
   }
 }
@@ -53,4 +53,41 @@ test "every cell of the map is painted, at any size" (columns: u8, rows: u8) {
     expect tui.row_width(lines[row]) == size.0
     expect lines[row].all(run => run.style.background is not :usual)
   }
+}
+
+const right = "\x1b[C"
+const left = "\x1b[D"
+const up = "\x1b[A"
+const down = "\x1b[B"
+
+// Returns the header's path, and the line about the selection.
+fn place_after(keys: Str, sketch: Str = drive) -> Text {
+  text = render(app_for(sketch), keys).text()
+  "{text.cut_text("  ").0} | {text.lines()[11]}"
+}
+
+test "the arrows move the selection, and stop at the edge" {
+  expect place_after(right) == "/drive/ | film.mp4  4,000 bytes"
+  expect place_after(right.repeat(5)) == "/drive/ | 9 small items  900 bytes in 9 files"
+  expect place_after(right + right + down) == "/drive/ | locked/  size unknown: it couldn't be read"
+  expect place_after(right + right + down + up + left) == place_after(right)
+  expect ui.highlighted_text(render(app_for(drive), right)).trim() == "film.mp4"
+}
+
+test "Enter zooms in, and Esc, Backspace and t zoom out" {
+  expect place_after("\r") == "/drive/docs/ | a.txt  3,000 bytes"
+  expect place_after("\r\r\r\r") == "/drive/docs/a.txt | a.txt  3,000 bytes"
+  expect place_after("\r\r\x7f") == place_after("\r")
+  expect place_after(right + "\r\x1b") == place_after(right)
+  expect place_after("\r\rt\x7f") == place_after("")
+}
+
+test "a gathered block opens, and isn't part of its items' paths" {
+  expect place_after(right + right + "\r") == "/drive/9 small items | f0  100 bytes"
+  expect place_after(right + right + "\r\r") == "/drive/f0 | f0  100 bytes"
+}
+
+test "a long path keeps its end" {
+  expect place_after("\r\r\r", "the_first_long_name/the_second_long_name/third/a=1")
+    == "…/the_second_long_name/third/ | a  1 byte"
 }
