@@ -1,4 +1,5 @@
 // Small trees for the tests of every module.
+import ./growth
 import ./listing { Listing, Row }
 import ./tree { Node }
 
@@ -43,3 +44,5 @@ pub fn find(top: Node, path: Str) -> Node {
 pub fn many_files(count: Size, bytes: Int) -> Text {
   List.filled_by(count, index => "f{index}={bytes}").join(" ")
 }
+
+pub fn compared(before: Str, now: Str) -> Node { growth.compare(tree_of(now), tree_of(before)) }

@@ -1,7 +1,7 @@
 // Decides which of a folder's children are drawn, gathers the rest, and gives each block its place.
 import ./rect { Rect }
 import ./squarify
-import ./tree { Node, total_bytes }
+import ./tree { Node, accounts_for, total_bytes }
 
 // A child is drawn if its share comes to this many cells, which is about a box with a short name.
 const min_cells = 16
@@ -56,12 +56,6 @@ fn choose_blocks(parent: Node, cells: Int) -> List<Frozen<Node>> {
   blocks + [gathered]
 }
 
-// The blocks have all of the nodes' bytes, and hide nothing that's unreadable.
-spec fn accounts_for(blocks: [Frozen<Node>], nodes: [Frozen<Node>]) -> Bool {
-  total_bytes(blocks) == total_bytes(nodes)
-    and blocks.all(block => block.is_complete) == nodes.all(node => node.is_complete)
-}
-
 // Returns the children to draw, and the others.
 fn sift(parent: Node, cells: Int) -> (List<Frozen<Node>>, List<Frozen<Node>>) {
   proved require cells > 0
@@ -101,12 +95,7 @@ fn batches(nodes: [Frozen<Node>], max_count: Int) -> List<Frozen<Node>> {
 fn as_one_block(nodes: [Frozen<Node>]) -> Frozen<Node> {
   claim accounts_for([result], nodes)
 
-  if nodes is [only] { return only }
-  block = Node.holding("", :gathered, copy nodes) catch _ {
-    panic("a part is larger than its folder")
-  }
-
-  Frozen.of(block)
+  if nodes is [only] { only } else { Frozen.of(Node.gathering(copy nodes)) }
 }
 
 // A tile, with the tiles that are drawn inside its border.

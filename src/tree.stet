@@ -13,6 +13,10 @@ pub type Kind =
 // The sizes add up to more than an Int holds, which is 8 EiB.
 pub data TooLarge {}
 
+// The change since an older scan. If either scan couldn't read everything, it isn't exact, and is
+// the change in what both could see.
+pub data Growth { bytes: Int, is_exact: Bool }
+
 pub type Node {
   pub readonly name: Text,
   pub readonly kind: Kind,
@@ -21,13 +25,21 @@ pub type Node {
   pub readonly files: Int,
   pub readonly is_complete: Bool,
   pub readonly children: List<Frozen<Node>>,  // the largest first
+  pub readonly growth: Growth? = none,        // none if there's no older scan
 }
   // A folder's size is exactly that of its contents.
   claim if @kind is :file { @children.is_empty() } else { @bytes == total_bytes(@children) }
   // Whatever holds something unreadable is marked too.
   claim @is_complete == (@kind is not :unreadable and @children.all(child => child.is_complete))
+  claim if @growth is some(growth) and growth.is_exact { @is_complete }
 
 pub spec fn total_bytes(nodes: [Frozen<Node>]) -> Int { nodes.sum(node => node.bytes) }
+
+// The blocks have all of the nodes' bytes, and hide nothing that's unreadable.
+pub spec fn accounts_for(blocks: [Frozen<Node>], nodes: [Frozen<Node>]) -> Bool {
+  total_bytes(blocks) == total_bytes(nodes)
+    and blocks.all(block => block.is_complete) == nodes.all(node => node.is_complete)
+}
 
 pub fn Node.file(name: Str, bytes: ByteCount) -> Node {
   Node { name, kind: :file, bytes, files: 1, is_complete: true, children: [] }
@@ -50,6 +62,40 @@ pub fn Node.holding(name: Str, kind: Kind, take children: List<Frozen<Node>>) ->
     files: children.sum(child => child.files),
     is_complete: kind is not :unreadable and children.all(child => child.is_complete),
     children,
+  }
+}
+
+// Returns a block that stands for some of one folder's children.
+pub fn Node.gathering(take items: List<Frozen<Node>>) -> Node {
+  claim result.bytes == total_bytes(old items)
+  claim result.is_complete == (old items).all(item => item.is_complete)
+
+  block = Node.holding("", :gathered, items) catch _ { panic("a part is larger than its folder") }
+  var total = Growth { bytes: 0, is_exact: block.is_complete }
+  for item in block.children {
+    growth = item.growth else return block
+    total = Growth {
+      bytes: total.bytes + growth.bytes,
+      is_exact: total.is_exact and growth.is_exact,
+    }
+  }
+
+  Node { ..block, growth: total }
+}
+
+// Returns this node with its growth, given its children with theirs.
+pub fn Node.compared(self, growth: Growth, take children: List<Frozen<Node>>) -> Node {
+  proved require children.size == @children.size and accounts_for(children, @children)
+  proved require @is_complete or not growth.is_exact
+
+  Node {
+    name: @name,
+    kind: @kind,
+    bytes: @bytes,
+    files: @files,
+    is_complete: @is_complete,
+    children,
+    growth,
   }
 }
 
