@@ -1,9 +1,17 @@
 // What the user is looking at. This module knows nothing about the terminal.
+import ./growth
 import ./rect { Direction, Rect }
 import ./tiles { Block }
 import ./tree { Node }
 
+// A tree, and when it was scanned.
+pub data Snapshot { top: Node, scanned: Moment }
+
+// `warning` is a reason to think that the wrong listings are being compared.
+pub data Comparison { since: Moment, warning: Text? }
+
 pub type App {
+  pub readonly comparison: Comparison? = none,
   // The top folder, and then each node that has been zoomed into. The last one fills the map.
   pub readonly trail: List<Frozen<Node>>,
   pub readonly area: Rect,
@@ -22,6 +30,18 @@ pub fn App.new(take top: Node) -> App {
     blocks: Frozen.of([]),
     selected_name: none,
   }
+}
+
+pub fn App.comparing(now: Snapshot, take older: Snapshot) -> App {
+  comparison = Comparison { since: older.scanned, warning: mismatch(now, older) }
+  App { ..App.new(growth.compare(now.top, take older.top)), comparison }
+}
+
+// These are only warnings, since a shared drive can be mounted anywhere, and clocks differ.
+fn mismatch(now: Snapshot, older: Snapshot) -> Text? {
+  if older.scanned > now.scanned { return "The --since listing is the newer of the two" }
+  if older.top.name != now.top.name { return "The --since listing is of {older.top.name}" }
+  none
 }
 
 pub fn App.current(self) -> Frozen<Node> { @trail[@trail.size - 1] }

@@ -1,6 +1,8 @@
 // The words and numbers that describe a node.
 import printf
+import time
 import extra/tui
+import ./growth
 import ./tree { Node }
 
 pub fn size_text(bytes: Int) -> Text { printf.format_size(bytes, :decimal) }
@@ -28,10 +30,22 @@ pub fn path_of(trail: [Frozen<Node>], columns: Size) -> Text {
   path
 }
 
+fn mark_of(node: Node) -> Text {
+  doubt = if node.growth?.is_exact else node.is_complete { "" } else { "?" }
+  match growth.trend(node) {
+    some(:grew) => "{doubt}▲"
+    some(:shrank) => "▼"
+    some(:unchanged | :unknown) | none => doubt
+  }
+}
+
 // Returns the best name that fits. Its mark comes first, so that it's the last thing to be cut off.
 pub fn title(node: Node, columns: Size) -> Text {
-  mark = if node.is_complete { "" } else { "?" }
-  if columns <= 1 and not mark.is_empty() { return tui.truncate(mark, columns) }
+  mark = mark_of(node)
+  if columns <= mark.char_count() {
+    return mark.char_list().first_items(columns).map(char => "{char}").join("")
+  }
+
   var names: List<Text> = [name_of(node)]
   if node.kind is :gathered {
     names += ["{node.children.size} small", "×{node.children.size}"]
@@ -43,8 +57,20 @@ pub fn title(node: Node, columns: Size) -> Text {
 
 // The figures to show beside a title, the most important first.
 pub fn figures(node: Node) -> List<Text> {
-  if node.is_complete { return [size_text(node.bytes)] }
-  [if node.bytes == 0 { "unknown" } else { "≥{size_text(node.bytes)}" }]
+  size = if node.is_complete {
+    size_text(node.bytes)
+  } else if node.bytes == 0 {
+    "unknown"
+  } else {
+    "≥{size_text(node.bytes)}"
+  }
+
+  change = node.growth else return [size]
+  match growth.trend(node) {
+    some(:grew) => [size, "+{size_text(change.bytes)}{if change.is_exact { "" } else { "?" }}"]
+    some(:shrank) => [size, "-{size_text(-change.bytes)}"]
+    some(:unchanged | :unknown) | none => [size]
+  }
 }
 
 // Everything but the name, for a line of its own.
@@ -53,4 +79,18 @@ pub fn details(node: Node) -> Text {
   var text = node.bytes.with_noun("byte")
   if node.kind is not :file { text.add(" in {node.files.with_noun("file")}") }
   if node.is_complete { text } else { "{text}, plus what couldn't be read" }
+}
+
+// Says how the node has changed since the older scan, which was made at `since`.
+pub fn change_text(node: Node, since: Moment) -> Text {
+  change = node.growth else return ""
+  clock = time.time_of_day(since)
+  when = "since {time.date(since)} {clock.hour.zero_pad(2)}:{clock.minute.zero_pad(2)} UTC"
+  match growth.trend(node) {
+    some(:grew) if change.is_exact => "Grew by {size_text(change.bytes)} {when}"
+    some(:grew) => "Grew by {size_text(change.bytes)} {when}, in what both scans could read"
+    some(:shrank) => "Shrank by {size_text(-change.bytes)} {when}"
+    some(:unchanged) => "No change in size {when}"
+    some(:unknown) | none => "Change {when} unknown: a scan couldn't read all of it"
+  }
 }

@@ -1,4 +1,4 @@
-// treemap PATH [--save FILE]
+// treemap PATH [--since FILE | --save FILE]
 //
 // Shows a folder, or a saved listing of one, as nested rectangles that are sized by bytes.
 import cli
@@ -6,19 +6,22 @@ import io
 import screen_io { ScreenIo }
 import terminal
 import extra/term_ui as ui
-import ./app { App }
+import ./app { App, Snapshot }
 import ./listing { Listing }
 import ./scan
-import ./tree { Node }
+import ./tree
 import ./view
 
 // Maps the disk space in a folder, or in a saved listing of one.
 data Options {
   path: cli.File,
-  save: cli.File?,  // scan the folder, write its listing to FILE and exit
-}
+  since: cli.File?,  // color the growth since this older listing
+  save: cli.File?,   // scan the folder, write its listing to FILE and exit
+} where since is none or save is none, "--save shows no map, so it can't be used with --since"
 
-Options is cli.Cli { path as "PATH", save as "--save FILE" }
+Options is cli.Cli {
+  path as "PATH", since as "--since FILE", save as "--save FILE"
+}
 
 // Nothing is written but the listing that the user asks for.
 claim never uses files except [files.read, save_listing]
@@ -87,8 +90,8 @@ fn open(path: Path) -> Listing {
   if stat?.kind is some(:folder) { scan_folder(path) } else { read_listing(path) }
 }
 
-fn tree_of(opened: Listing) -> Node {
-  opened.to_tree() catch e {
+fn snapshot_of(opened: Listing) -> Snapshot {
+  top = opened.to_tree() catch e {
     problem: LogLine = match e {
       listing.Damage(:outside_any_folder(name)) => "is damaged: {name} is in no folder"
       listing.Damage(:listed_twice(name)) => "is damaged: {name} is in one folder twice"
@@ -97,6 +100,16 @@ fn tree_of(opened: Listing) -> Node {
 
     fail Failure { message: "the listing of {opened.folder} {problem}" }
   }
+
+  Snapshot { top, scanned: opened.scanned }
+}
+
+fn load(path: Path, since: Path?) -> App {
+  older_file = since else return App.new(snapshot_of(open(path)).top)
+
+  // A mistake in this one is found before the scan, which may be long.
+  older = snapshot_of(read_listing(older_file))
+  App.comparing(snapshot_of(open(path)), older)
 }
 
 fn run(options: Options) -> u8 {
@@ -110,7 +123,7 @@ fn run(options: Options) -> u8 {
     fail Failure { message: "can't use the terminal: the map needs one, though --save doesn't" }
   }
 
-  var app = App.new(tree_of(open(options.path.path())))
+  var app = load(options.path.path(), options.since?.path())
   ending = run_on_screen(edit app) catch e {
     fail Failure { message: "can't use the terminal: {e}" }
   }

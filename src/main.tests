@@ -114,3 +114,15 @@ test "what isn't a whole listing is refused, with the reason" with scenarios {
     }
   })
 }
+
+test "--since shows what grew, and not what can no longer be read" with scenarios {
+  scenarios.run(main, autostart: false, () => {
+    write_drive()
+    expect run_command("drive --save a.json") == CommandResult {}
+    write_file("drive/docs/draft.txt", "x".repeat(2000))
+    main_host().edit_disk(disk => { disk.denied = ["drive/video"] })
+    shown = screen(start_and_wait("drive --since a.json", "▲draft.txt"))
+    expect shown.contains("+2.0 kB") and not shown.contains("▼")
+    expect run_command("drive --since a.json --save b.json").exit_code == 2
+  })
+}

@@ -1,5 +1,6 @@
 // The colors of the map. Labels say everything that colors do, for a terminal that has none.
 import extra/tui { Color }
+import ./growth
 import ./tree { Node }
 
 type Rgb = (u8, u8, u8)
@@ -15,6 +16,10 @@ const hues: [Rgb; 6] = [
 
 const white: Rgb = (255, 255, 255)
 const gray: Rgb = (70, 72, 78)
+const slate: Rgb = (42, 44, 50)
+const amber: Rgb = (105, 75, 30)
+const red: Rgb = (200, 30, 25)
+const blue: Rgb = (25, 80, 150)
 const violet: Rgb = (95, 55, 145)
 
 pub const ink: Color = :rgb(255, 255, 255)
@@ -30,13 +35,21 @@ pub fn border(node: Node, family: Size, level: Size) -> Color {
 }
 
 fn shade(node: Node, family: Size, level: Size) -> Rgb {
-  base = match node.kind {
-    :unreadable => violet
-    :gathered => gray
-    :file | :folder => hues[family % hues.size]
+  base = match growth.trend(node) {
+    _ if node.kind is :unreadable => violet
+    some(:grew) => blend(amber, red, share_grown(node).sqrt())
+    some(:shrank) => blue
+    some(:unchanged) => slate
+    some(:unknown) => violet
+    none => if node.kind is :gathered { gray } else { hues[family % hues.size] }
   }
 
-  blend(base, white, 0.06 * F64(min(level, 4)))
+  blend(base, white, 0.04 * F64(min(level, 4)))
+}
+
+// How much of a node that grew is new, from 0 to 1. So the amount of red follows the growth.
+fn share_grown(node: Node) -> F64 {
+  F64((node.growth else panic("it hasn't been compared")).bytes) / F64(node.bytes)
 }
 
 fn blend(from: Rgb, to: Rgb, amount: F64) -> Rgb {

@@ -7,12 +7,14 @@ import ./paint
 
 pub fn show(edit app: App) {
   header(app)
+  if app.comparison?.warning is some(warning) { ui.label(warning, style: Style { color: :yellow }) }
   ui.with_size((columns, rows) => {
     app.resize(columns, rows)
     ui.canvas((edit frame) => paint.paint_map(edit frame, app.blocks.value, app.selected()))
   })
 
   selection_line(app)
+  if app.comparison is some(comparison) { change_line(app, comparison.since) }
   ui.label("←↑↓→ move  enter zoom in  esc zoom out  t top  q quit", style: Style { dim: true })
   handle_keys(edit app)
 }
@@ -44,4 +46,9 @@ fn selection_line(app: App) {
     ui.label(name, style: Style { bold: true })
     ui.label(labels.details(node.value), width: :fill)
   })
+}
+
+fn change_line(app: App, since: Moment) {
+  node = app.selected_node() else return ui.label("")
+  ui.label(labels.change_text(node.value, since))
 }

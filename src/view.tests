@@ -1,4 +1,5 @@
 // A Session runs the view with no terminal.
+import ./app { Snapshot }
 import ./samples { many_files, tree_of }
 
 fn app_for(sketch: Str) -> App { App.new(tree_of(sketch)) }
@@ -90,4 +91,57 @@ test "a gathered block opens, and isn't part of its items' paths" {
 test "a long path keeps its end" {
   expect place_after("\r\r\r", "the_first_long_name/the_second_long_name/third/a=1")
     == "…/the_second_long_name/third/ | a  1 byte"
+}
+
+fn comparing(before: Str, now: Str) -> App {
+  App.comparing(
+    Snapshot { top: tree_of(now), scanned: Moment.epoch() + 48h },
+    Snapshot { top: tree_of(before), scanned: Moment.epoch() + 90m },
+  )
+}
+
+fn background_of(frame: tui.Frame, title: Str) -> (u8, u8, u8) {
+  for row in frame.runs() {
+    for run in row {
+      if run.text.contains(title) and run.style.background is :rgb(red, green, blue) {
+        return (red, green, blue)
+      }
+    }
+  }
+
+  panic("{title} isn't in {frame.text()}")
+}
+
+test "growth is red, more so for what's new, and shrinkage is blue" {
+  frame = render(comparing("more=90 less=200 same=100", "more=100 new=100 less=100 same=100"))
+  more = background_of(frame, "▲more")
+  less = background_of(frame, "▼less")
+  same = background_of(frame, "same")
+  expect background_of(frame, "▲new").0 > more.0 and more.0 > 2 * Int(more.2)
+  expect less.2 > 2 * Int(less.0) and same.0 < 60 and same.2 < 60
+  expect ["+10 B", "+100 B", "-100 B"].all(figure => frame.text().contains(figure))
+  expect frame.text().contains("Grew by 10 B since 1970-01-01 01:30 UTC")
+}
+
+test "nothing on the screen says that an unreadable folder has shrunk" {
+  app = comparing("home/ann/x=9000 home/bob/x=500", "home/ann? home/bob/x=500")
+  text =
+    render(app, each("", "\r", "\r" + right + down, "\r" + right + down + "\r"), (80, 24)).text()
+  expect text.contains("?") and not text.contains("▼") and not text.contains("Shrank")
+  expect not text.replace("1970-01-01", "").contains("-")
+  expect render(app).text().contains("unknown")
+}
+
+test "growth beside an unreadable folder is shown as partial" {
+  text = render(comparing("a/x? a/y=5", "a/x? a/y=25"), "t", (80, 24)).text()
+  expect text.contains("?▲a/ ≥25 B +20 B?") and text.contains("in what both scans could read")
+}
+
+test "a listing that's newer, or of another folder, gets a warning" {
+  now = Snapshot { top: tree_of("a/x=1"), scanned: Moment.epoch() }
+  newer = Snapshot { ..now, scanned: Moment.epoch() + 1s }
+  other = Snapshot { ..now, top: samples.find(now.top, "a") }
+  expect render(App.comparing(now, newer)).text().contains("is the newer of the two")
+  expect render(App.comparing(now, other)).text().contains("The --since listing is of a")
+  expect not render(App.comparing(now, now)).text().contains("--since")
 }
