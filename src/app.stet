@@ -1,4 +1,5 @@
 // What the user is looking at. This module knows nothing about the terminal.
+import ./culprit
 import ./growth
 import ./rect { Direction, Rect }
 import ./tiles { Block }
@@ -18,6 +19,7 @@ pub type App {
   pub readonly blocks: Frozen<List<Block>>,
   // The selection is kept by name, because a resize changes what's gathered.
   selected_name: Text?,
+  pub readonly has_just_jumped: Bool = false,
 }
   claim not @trail.is_empty()
   claim rect.fill(@blocks.value.map(block => block.rect), @area)
@@ -32,9 +34,12 @@ pub fn App.new(take top: Node) -> App {
   }
 }
 
+// It starts at the folder that explains the growth.
 pub fn App.comparing(now: Snapshot, take older: Snapshot) -> App {
   comparison = Comparison { since: older.scanned, warning: mismatch(now, older) }
-  App { ..App.new(growth.compare(now.top, take older.top)), comparison }
+  var app = App { ..App.new(growth.compare(now.top, take older.top)), comparison }
+  app.jump_to_growth()
+  app
 }
 
 // These are only warnings, since a shared drive can be mounted anywhere, and clocks differ.
@@ -63,6 +68,7 @@ pub fn App.resize(edit self, width: Size, height: Size) {
 }
 
 pub fn App.move(edit self, direction: Direction) {
+  @has_just_jumped = false
   from = @selected() else return
   rects = @blocks.value.map(block => block.rect)
   to = rect.neighbor(rects, rects[from], direction) else return
@@ -70,6 +76,7 @@ pub fn App.move(edit self, direction: Direction) {
 }
 
 pub fn App.zoom_in(edit self) {
+  @has_just_jumped = false
   node = @selected_node() else return
   if @current().children.is_empty() { return }
   @trail.push(node)
@@ -80,8 +87,19 @@ pub fn App.zoom_out(edit self) { @zoom_out_to(@trail.size - 1) }
 
 pub fn App.zoom_to_top(edit self) { @zoom_out_to(1) }
 
+// Zooms to the folder that explains most of the growth, or to the top if there's none, and selects
+// what grew most there.
+pub fn App.jump_to_growth(edit self) {
+  if @comparison is none { return }
+  top = @trail[0]
+  @trail = if culprit.find(top) is some(found) { found.trail } else { [top] }
+  @show_current(@current().children.max_by(child => culprit.grown(child.value))?.name)
+  @has_just_jumped = true
+}
+
 // Keeps this many levels of the trail, and selects the way back in.
 fn App.zoom_out_to(edit self, levels: Size) {
+  @has_just_jumped = false
   if levels == 0 or levels >= @trail.size { return }
   came_from = @trail[levels].value.first_name()
   @trail.truncate(levels)

@@ -2,6 +2,7 @@
 import printf
 import time
 import extra/tui
+import ./culprit
 import ./growth
 import ./tree { Node }
 
@@ -93,4 +94,20 @@ pub fn change_text(node: Node, since: Moment) -> Text {
     some(:unchanged) => "No change in size {when}"
     some(:unknown) | none => "Change {when} unknown: a scan couldn't read all of it"
   }
+}
+
+// Says why the jump ended at the last folder of this trail.
+pub fn jump_text(trail: [Frozen<Node>]) -> Text {
+  total = culprit.grown(trail[0].value)
+  here = culprit.grown(trail[trail.size - 1].value)
+  scope = if trail[0].growth?.is_exact == true { "" } else { " seen" }
+  if total <= 0 { return "No net growth{scope}, so there's nothing to jump to" }
+  whole = "the {size_text(total)} of growth{scope}"
+  if trail.size == 1 { return "No folder in here explains most of {whole}" }
+  if here > total {
+    return "This folder grew by {size_text(here)}, more than {whole} overall"
+  }
+
+  percent = here.mul_div(100, total, :half_even) else panic("it's at most 100")
+  "This folder explains {percent}% of {whole}"
 }

@@ -15,7 +15,7 @@ pub fn show(edit app: App) {
 
   selection_line(app)
   if app.comparison is some(comparison) { change_line(app, comparison.since) }
-  ui.label("←↑↓→ move  enter zoom in  esc zoom out  t top  q quit", style: Style { dim: true })
+  key_help(app)
   handle_keys(edit app)
 }
 
@@ -27,6 +27,7 @@ fn handle_keys(edit app: App) {
   if ui.is_pressed(:enter) { app.zoom_in() }
   if ui.is_pressed(:escape) or ui.is_pressed(:backspace) { app.zoom_out() }
   if ui.is_pressed(:char('t')) { app.zoom_to_top() }
+  if ui.is_pressed(:char('g')) { app.jump_to_growth() }
   if ui.is_pressed(:char('q')) { ui.quit() }
 }
 
@@ -49,6 +50,17 @@ fn selection_line(app: App) {
 }
 
 fn change_line(app: App, since: Moment) {
+  if app.has_just_jumped {
+    return ui.label(labels.jump_text(app.trail), style: Style { color: :yellow, bold: true })
+  }
+
   node = app.selected_node() else return ui.label("")
   ui.label(labels.change_text(node.value, since))
+}
+
+fn key_help(app: App) {
+  jump = if app.comparison is none { "" } else { "g growth  " }
+  ui.label("←↑↓→ move  enter zoom in  esc zoom out  t top  {jump}q quit", style: Style {
+    dim: true,
+  })
 }

@@ -113,7 +113,8 @@ fn background_of(frame: tui.Frame, title: Str) -> (u8, u8, u8) {
 }
 
 test "growth is red, more so for what's new, and shrinkage is blue" {
-  frame = render(comparing("more=90 less=200 same=100", "more=100 new=100 less=100 same=100"))
+  app = comparing("more=90 less=200 same=100", "more=100 new=100 less=100 same=100")
+  frame = render(app, left + up)
   more = background_of(frame, "▲more")
   less = background_of(frame, "▼less")
   same = background_of(frame, "same")
@@ -129,7 +130,7 @@ test "nothing on the screen says that an unreadable folder has shrunk" {
     render(app, each("", "\r", "\r" + right + down, "\r" + right + down + "\r"), (80, 24)).text()
   expect text.contains("?") and not text.contains("▼") and not text.contains("Shrank")
   expect not text.replace("1970-01-01", "").contains("-")
-  expect render(app).text().contains("unknown")
+  expect render(app, "t").text().contains("unknown")
 }
 
 test "growth beside an unreadable folder is shown as partial" {
@@ -145,3 +146,28 @@ test "a listing that's newer, or of another folder, gets a warning" {
   expect render(App.comparing(now, other)).text().contains("The --since listing is of a")
   expect not render(App.comparing(now, now)).text().contains("--since")
 }
+
+test "it starts at the folder that explains the growth, and g goes back there" {
+  app = comparing("big/x=900000 a/b/old=500", "big/x=900020 a/b/old=500 a/b/new=80 c=0 d=0")
+  start = render(app, size: (80, 24))
+  expect start.text().starts_with("/drive/a/b/ ") and ui.highlighted_text(start).trim() == "▲new"
+  expect start.text().contains("This folder explains 80% of the 100 B of growth")
+
+  top = render(app, "t", (80, 24)).text()
+  expect top.starts_with("/drive/ ") and top.contains("3 small items  580 bytes")
+  expect top.contains("Grew by 80 B") and not top.contains("explains")
+  expect render(app, "t" + left + "\rg", (80, 24)).text() == start.text()
+}
+
+test "the jump says so when no one folder is to blame" {
+  for (before, now, message) in [
+    ("a/x=5", "a/x=4", "No net growth, so there's nothing to jump to"),
+    ("a/x=5", "a?", "No net growth seen, so there's nothing to jump to"),
+    ("", "a/x=5 b/x=5", "No folder in here explains most of the 10 B of growth"),
+    ("b/x=5", "a/x=9", "This folder grew by 9 B, more than the 4 B of growth overall"),
+  ] {
+    expect render(comparing(before, now), size: (80, 24)).text().contains(message)
+  }
+}
+
+test "g does nothing without an older listing" { expect place_after("\rg") == place_after("\r") }
