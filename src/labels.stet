@@ -8,6 +8,13 @@ import ./tree { Node }
 
 pub fn size_text(bytes: Int) -> Text { printf.format_size(bytes, :decimal) }
 
+// Turns "52.0 MB +3.5 kB" into "52M +3.5k".
+pub fn shorten(figures: Str) -> Text {
+  var short = figures.replace(" B", "B")
+  for prefix in "kMGTPE".chars { short = short.replace(" {prefix}B", "{prefix}") }
+  short.replace(".0", "")
+}
+
 pub fn name_of(node: Node) -> Text {
   match node.kind {
     :file => node.name
@@ -49,7 +56,7 @@ pub fn title(node: Node, columns: Size) -> Text {
 
   var names: List<Text> = [name_of(node)]
   if node.kind is :gathered {
-    names += ["{node.children.size} small", "×{node.children.size}"]
+    names += ["{node.children.size} small", "×{node.children.size}", "…"]
   }
 
   name = names.first_where(name => tui.display_width("{mark}{name}") <= columns)

@@ -71,29 +71,34 @@ fn draw_label(edit frame: Frame, block: Block, style: Style) {
   // In the narrowest blocks, the title covers the corners.
   margin = if frame.columns < 5 { 0 } else { 1 }
   room = frame.columns - 2 * margin
-  var title = labels.title(node, room)
-  if frame.rows == 1 or not block.contents.is_empty() {
-    for figure in labels.figures(node) {
-      if tui.display_width("{title} {figure}") > room { break }
-      title.add(" {figure}")
-    }
-  } else {
-    draw_figures(edit frame, labels.figures(node), Style { ..style, bold: false, reverse: false })
+  title = labels.title(node, room)
+  figures = labels.figures(node)
+  plain = Style { ..style, bold: false, reverse: false }
+  one_line = figures.join(" ")
+  if frame.rows > 1 and block.contents.is_empty() {
+    draw_figures(edit frame, figures, plain)
+  } else if tui.display_width("{title} {one_line}") <= room {
+    return frame.put(margin, 0, "{title} {one_line}", style)
+  } else if frame.rows > 1 {
+    // The inside is taken, so they go on the bottom edge.
+    text = fit(one_line, room) else fit(figures[0], room) else ""
+    frame.put(frame.columns - margin - tui.display_width(text), frame.rows - 1, text, plain)
   }
 
   frame.put(margin, 0, title, style)
 }
 
-// Centers the figures below the title. One that doesn't fit is left out, since half a number
-// misleads.
+// Centers the figures below the title.
 fn draw_figures(edit frame: Frame, figures: [Text], style: Style) {
-  fitting = figures.filter_map(figure => {
-    forms: List<Text> = [figure, figure.replace(" ", "")]
-    forms.first_where(form => tui.display_width(form) <= frame.columns - 2)
-  })
-
+  fitting = figures.filter_map(figure => fit(figure, frame.columns - 2))
   first_row = max((frame.rows - fitting.size) / 2, 1)
   for index, figure in fitting {
     frame.put((frame.columns - tui.display_width(figure)) / 2, first_row + index, figure, style)
   }
+}
+
+// Returns none if even the short form is too wide, since half a number would mislead.
+fn fit(figures: Str, columns: Int) -> Text? {
+  forms: List<Text> = [figures, labels.shorten(figures)]
+  forms.first_where(form => tui.display_width(form) <= columns)
 }

@@ -1,6 +1,7 @@
 // A Session runs the view with no terminal.
 import ./app { Snapshot }
 import ./samples { many_files, tree_of }
+import ./tree
 
 fn app_for(sketch: Str) -> App { App.new(tree_of(sketch)) }
 
@@ -171,3 +172,15 @@ test "the jump says so when no one folder is to blame" {
 }
 
 test "g does nothing without an older listing" { expect place_after("\rg") == place_after("\r") }
+
+test "a figure that's too wide is shortened, or moved to the bottom edge" {
+  expect labels.shorten("≥52.0 MB +100.5 kB? 10 B") == "≥52M +100.5k? 10B"
+  lines = render(app_for("a_folder_with_a_long_name/x=5000"), size: (24, 10)).text().lines()
+  expect lines[1] == "╔a_folder_with_a_long_…╗" and lines[7] == "╚════════════════5.0 kB╝"
+}
+
+test "the count of small items is never cut short" {
+  block = tree.Node.gathering(tree_of(many_files(120, 1)).children)
+  expect [15, 14, 8, 3].map(columns => labels.title(block, columns)).join("|")
+    == "120 small items|120 small|×120|…"
+}
