@@ -1,0 +1,103 @@
+#!/usr/bin/env python3
+# Runs the built program, PROGRAM, on a listing of a million files and on a very deep real folder.
+import fcntl, json, os, pty, re, select, struct, subprocess, termios, time
+
+PROGRAM = os.environ["PROGRAM"]
+MAX_LEVELS = 10_000
+PATIENCE = 120  # seconds
+
+
+def words_in(output):
+    """Drops the styles. Spaces may be sent as moves of the cursor, so those count as spaces."""
+    text = re.sub(r"\x1b\[[0-9;]*m", "", output.decode(errors="replace"))
+    return " ".join(re.sub(r"\x1b\[[0-9;?]*[A-Za-z]", " ", text).split())
+
+
+def play(arguments, steps):
+    """Types each step's keys, waits for its text to be drawn, and then quits."""
+    ours, theirs = pty.openpty()
+    fcntl.ioctl(theirs, termios.TIOCSWINSZ, struct.pack("HHHH", 60, 200, 0, 0))
+    child = subprocess.Popen([PROGRAM, *arguments], stdin=theirs, stdout=theirs, stderr=theirs)
+    os.close(theirs)
+    try:
+        for keys, text in steps:
+            started, drawn = time.monotonic(), b""
+            os.write(ours, keys.encode())
+
+            # Only changes are sent, so Ctrl-L asks for the whole screen after a key.
+            if keys:
+                os.write(ours, b"\x0c")
+            while text not in words_in(drawn):
+                is_ready = select.select([ours], [], [], PATIENCE)[0]
+                assert is_ready, f"no {text!r} in {words_in(drawn)[-300:]!r}"
+                drawn += os.read(ours, 1 << 16)
+            print(f"{time.monotonic() - started:5.2f} s  {text}")
+
+        os.write(ours, b"q")
+        try:
+            while select.select([ours], [], [], PATIENCE)[0] and os.read(ours, 1 << 16):
+                pass
+        except OSError:  # This is how Linux says that the other end has closed.
+            pass
+        assert child.wait(PATIENCE) == 0
+    finally:
+        child.kill()
+        os.close(ours)
+
+
+def save_million(file, scanned, render_bytes):
+    rows = [{"depth": 1, "name": "mail", "found": "folder"}]
+    rows += [{"depth": 2, "name": f"m{n}", "found": {"file": 4000}} for n in range(500_000)]
+    for user in range(500):
+        rows.append({"depth": 1, "name": f"user{user}", "found": "folder"})
+        rows.append({"depth": 2, "name": "renders", "found": "folder"})
+        size = render_bytes if user == 321 else 1000
+        rows += [{"depth": 3, "name": f"f{n}", "found": {"file": size}} for n in range(1000)]
+    with open(file, "w") as out:
+        out.write(json.dumps({"folder": "/drive", "scanned": scanned, "rows": rows}))
+
+
+def million_files():
+    save_million("old.json", "2027-01-01T00:00:00Z", 1000)
+    save_million("new.json", "2027-01-02T00:00:00Z", 101_000)
+    play(["new.json", "--since", "old.json"], [
+        ("", "/drive/user321/renders/"),
+        ("t", "101,000,000 bytes in 1,000 files"),
+        ("\x1b[D\x1b[A\x1b[D", "2,000,000,000 bytes in 500,000 files"),
+        ("\r", "/drive/mail/"),
+        ("\r", "250,000,000 bytes in 62,500 files"),
+        ("g", "explains 100% of the 100.0 MB of growth"),
+    ])
+
+
+def write_at_depth(top, sizes):
+    """Makes a chain of folders, with a file of the given size at each depth in `sizes`."""
+    os.mkdir(top)
+    folder = os.open(top, os.O_RDONLY)
+    for depth in range(1, max(sizes) + 1):
+        if depth in sizes:
+            file = os.open("f", os.O_WRONLY | os.O_CREAT, dir_fd=folder)
+            os.ftruncate(file, sizes[depth])
+            os.close(file)
+        os.mkdir("d", dir_fd=folder)
+        below = os.open("d", os.O_RDONLY, dir_fd=folder)
+        os.close(folder)
+        folder = below
+    os.close(folder)
+
+
+def deep_folder():
+    os.mkdir("empty")
+    subprocess.run([PROGRAM, "empty", "--save", "empty.json"], check=True)
+    try:
+        write_at_depth("deep", {MAX_LEVELS: 7000, MAX_LEVELS + 5: 1})
+        play(["deep", "--since", "empty.json"], [
+            ("", "explains 100% of the 7.0 kB of growth seen"),
+            ("t", "7,000 bytes in 1 file, plus what couldn't be read"),
+        ])
+    finally:
+        subprocess.run(["rm", "-rf", "deep"], check=True)
+
+
+million_files()
+deep_folder()
