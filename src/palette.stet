@@ -17,10 +17,10 @@ const hues: [Rgb; 6] = [
 const white: Rgb = (255, 255, 255)
 const gray: Rgb = (70, 72, 78)
 const slate: Rgb = (42, 44, 50)
-const amber: Rgb = (105, 75, 30)
+const amber: Rgb = (130, 85, 10)
 const red: Rgb = (200, 30, 25)
-const blue: Rgb = (25, 80, 150)
-const violet: Rgb = (95, 55, 145)
+const blue: Rgb = (15, 65, 180)
+const violet: Rgb = (110, 25, 160)
 
 pub const ink: Color = :rgb(255, 255, 255)
 
