@@ -22,7 +22,7 @@ pub type App {
   pub readonly has_just_jumped: Bool = false,
 }
   claim not @trail.is_empty()
-  claim rect.fill(@blocks.value.map(block => block.rect), @area)
+  claim tiles.shows(@blocks.value, @trail[@trail.size - 1], @area)
 
 // It has no blocks until it's given a size.
 pub fn App.new(take top: Node) -> App {
@@ -79,8 +79,7 @@ pub fn App.zoom_in(edit self) {
   @has_just_jumped = false
   node = @selected_node() else return
   if @current().children.is_empty() { return }
-  @trail.push(node)
-  @show_current(none)
+  @go_to(@trail + [node], none)
 }
 
 pub fn App.zoom_out(edit self) { @zoom_out_to(@trail.size - 1) }
@@ -92,8 +91,9 @@ pub fn App.zoom_to_top(edit self) { @zoom_out_to(1) }
 pub fn App.jump_to_growth(edit self) {
   if @comparison is none { return }
   top = @trail[0]
-  @trail = if culprit.find(top) is some(found) { found.trail } else { [top] }
-  @show_current(@current().children.max_by(child => culprit.grown(child.value))?.name)
+  trail: List<Frozen<Node>> = if culprit.find(top) is some(found) { found.trail } else { [top] }
+  grew_most = trail[trail.size - 1].children.max_by(child => culprit.grown(child.value))?.name
+  @go_to(trail, grew_most)
   @has_just_jumped = true
 }
 
@@ -101,12 +101,13 @@ pub fn App.jump_to_growth(edit self) {
 fn App.zoom_out_to(edit self, levels: Size) {
   @has_just_jumped = false
   if levels == 0 or levels >= @trail.size { return }
-  came_from = @trail[levels].value.first_name()
-  @trail.truncate(levels)
-  @show_current(came_from)
+  @go_to(copy @trail[..levels], @trail[levels].value.first_name())
 }
 
-fn App.show_current(edit self, take selected_name: Text?) {
-  @blocks = Frozen.of(tiles.nest(@current(), @area))
+fn App.go_to(edit self, take trail: List<Frozen<Node>>, take selected_name: Text?) {
+  proved require not trail.is_empty()
+
+  @blocks = Frozen.of(tiles.nest(trail[trail.size - 1], @area))
+  @trail = trail
   @selected_name = selected_name
 }

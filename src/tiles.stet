@@ -99,12 +99,23 @@ fn as_one_block(nodes: [Frozen<Node>]) -> Frozen<Node> {
 }
 
 // A tile, with the tiles that are drawn inside its border.
-pub data Block { node: Frozen<Node>, rect: Rect, contents: List<Block> }
+pub type Block {
+  pub readonly node: Frozen<Node>,
+  pub readonly rect: Rect,
+  pub readonly contents: List<Block>,
+}
+  claim @contents.is_empty() or shows(@contents, @node, @rect.inside())
+
+// The blocks fill the area, and unless it's empty, they add up to `parent`.
+pub spec fn shows(blocks: [Block], parent: Frozen<Node>, area: Rect) -> Bool {
+  rect.fill(blocks.map(block => block.rect), area)
+    and (blocks.is_empty() or total_bytes(blocks.map(block => block.node)) == parent.bytes)
+}
 
 // Lays out `parent`, and then each folder in it, for as many levels as there's room for. If nothing
 // is in it, it's drawn itself.
 pub fn nest(parent: Frozen<Node>, area: Rect) -> List<Block> {
-  claim rect.fill(result.map(block => block.rect), area)
+  claim shows(result, parent, area)
 
   if area.width == 0 or area.height == 0 { return [] }
   if parent.children.is_empty() { return [Block { node: parent, rect: area, contents: [] }] }
@@ -114,7 +125,7 @@ pub fn nest(parent: Frozen<Node>, area: Rect) -> List<Block> {
 }
 
 fn contents_of(tile: Tile) -> List<Block> {
-  claim result.is_empty() or rect.fill(result.map(block => block.rect), tile.rect.inside())
+  claim result.is_empty() or shows(result, tile.node, tile.rect.inside())
 
   if tile.node.kind is not :folder or tile.node.children.is_empty() { return [] }
   inside = tile.rect.inside()
