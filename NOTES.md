@@ -6,8 +6,11 @@
 - **Which size is a file's size?** Its length, as `ls -l` shows it, and not its blocks on the disk.
   So a sparse file counts in full, and a file with several hard links counts under each name. The
   total can be more than the disk has in use.
-- **What does "most of the growth" mean when something else shrank?** Growth is net, so a folder
-  that swaps old backups for new ones hasn't grown. A rename looks like a removal and an addition.
+- **What does "most of the growth" mean when something else shrank?** Growth is net, and "most" is
+  more than half. Removals can leave the total so small that any folder has half of it, so a folder
+  also needs more than half the growth of each folder around it. If several branches qualify, the
+  jump follows the one that grew most. If the total didn't grow, it stays at the top and says so.
+  A rename looks like a removal and an addition, so the new name can get the blame.
 
 ## What must always hold
 1. The rectangles fill their parent. No cell is covered twice, left out or outside it.
@@ -19,3 +22,22 @@
 5. I can get to every file with the arrows and by zooming.
 6. Looking at my files never changes them. Nothing is written but the listing that I ask for.
 7. A saved listing shows what the scan saw, and a damaged one is refused.
+
+## Other rules
+- A scan follows no link but PATH itself, and counts a link's own length. It enters mounted disks.
+  A folder has no size of its own. Units are decimal, and times are in UTC.
+- A file that can't be measured is unknown, as a folder is. So is a folder 10,000 levels down, which
+  isn't entered. If PATH itself can't be read, or holds over 9.2 EB, that's an error.
+- What the older scan couldn't read is unknown too, and doesn't count as growth.
+- What was removed isn't drawn, but counts against its folder's growth.
+- An item whose share is under 16 cells is too small to draw. If there's only one, it's drawn anyway.
+- Small items that couldn't all be read get their own rectangles, up to an eighth of the space. Any
+  more are gathered, and that block is marked.
+- A rectangle that's drawn though it's too small gets up to 16 cells for its label, so it looks
+  larger than it is. Its figures are still true.
+- If zooming into a gathered block would leave half of its bytes gathered again, it shows up to
+  eight batches, in order of size. A map of under 32 cells has no room for that.
+- The arrows move among the outermost rectangles, to the one level with the selection's top left.
+- An older listing that's of another path, or is really the newer, is used with a warning.
+- `--save` replaces its file whole or not at all, and succeeds even if some items were unreadable.
+- The exit code is 0 after q, 130 after Ctrl-C, 1 for a failure and 2 for a wrong command line.
