@@ -51,6 +51,8 @@ fn search(node: Frozen<Node>, amount: Int) -> Culprit? {
   for at, child in node.children {
     invariant (best is none)
       == every done in node.children[..at] { not holds_most_of(done.value, peak) }
+
+    // What has been found is a right answer for one of the children.
     invariant if best is some(found) {
       any done in node.children { is_answer(found, done, peak) }
     }

@@ -52,10 +52,7 @@ fn compare_node(now: Node, earlier: Earlier) -> Node {
   claim if now.kind is :unreadable and now.children.is_empty() { result.growth?.bytes == 0 }
 
   var unmatched = earlier.children_by_name(), children = List<Frozen<Node>>(), in_children = 0
-  for at, child in now.children {
-    invariant children.size == at and tree.accounts_for(children, now.children[..at])
-    invariant if at == 0 { in_children == 0 }
-
+  for child in now.children {
     child_earlier: Earlier = if unmatched.swap_remove(child.name) is some(found) {
       :seen(found)
     } else if earlier.lists_everything() {

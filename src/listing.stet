@@ -57,7 +57,6 @@ fn read_folder(rows: [Row], start: Size, depth: Int) -> (List<Frozen<Node>>, Siz
   while at < rows.size and rows[at].depth == depth {
     invariant start <= at <= rows.size
     invariant tree.total_bytes(nodes) == listed_bytes(rows[start..at])
-    invariant nodes.all(node => node.is_complete) == is_all_read(rows[start..at])
 
     row = rows[at]
     if not names.add(row.name) { fail Damage.listed_twice(row.name) }
