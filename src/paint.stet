@@ -11,13 +11,33 @@ table Line | top: [Str; 3]   | side: Str | bottom: [Str; 3] | flat: [Str; 3]  | 
 }
 
 pub fn paint_map(edit screen: Frame, blocks: [Block], selected: Size?) {
+  claim every block in blocks { paint_block(block: block) called }
+
   for family, block in blocks {
     paint_block(edit screen, block, family, 0, selected == family)
   }
 }
 
-// Each block is drawn on a frame of its own, so that no name can spill into its neighbor.
 fn paint_block(edit screen: Frame, block: Block, family: Size, level: Size, is_selected: Bool) {
+  // No block is left out, however deep it is.
+  claim paint_box(block: block) called
+  claim every inner in block.contents { paint_block(block: inner) called }
+
+  paint_box(edit screen, block, family, level, is_selected)
+  for inner in block.contents { paint_block(edit screen, inner, family, level + 1, false) }
+}
+
+// Each block is drawn on a frame of its own, so that no name can spill into its neighbor.
+fn paint_box(edit screen: Frame, block: Block, family: Size, level: Size, is_selected: Bool) {
+  // That frame goes exactly on the block's rectangle. No frame can be over 2^48 cells across.
+  claim Frame.put_frame.calls.size == 1
+  claim before Frame.put_frame(_, x, y, frame) {
+    x == block.rect.x
+      and y == block.rect.y
+      and frame.columns == min(block.rect.width, 1 << 48)
+      and frame.rows == min(block.rect.height, 1 << 48)
+  }
+
   node = block.node.value
   background = palette.background(node, family, level)
   faint = Style { color: palette.border(node, family, level), background }
@@ -34,7 +54,6 @@ fn paint_block(edit screen: Frame, block: Block, family: Size, level: Size, is_s
 
   draw_label(edit frame, block, Style { ..bright, bold: level == 0, reverse: is_selected })
   screen.put_frame(block.rect.x, block.rect.y, frame)
-  for inner in block.contents { paint_block(edit screen, inner, family, level + 1, false) }
 }
 
 fn draw_border(edit frame: Frame, line: Line, style: Style) {

@@ -1,4 +1,5 @@
 // Small trees for the tests of every module.
+import random
 import ./growth
 import ./listing { Listing, Row }
 import ./tree { Node }
@@ -46,3 +47,22 @@ pub fn many_files(count: Size, bytes: Int) -> Text {
 }
 
 pub fn compared(before: Str, now: Str) -> Node { growth.compare(tree_of(now), tree_of(before)) }
+
+// A sketch of up to `levels` levels, with files, folders and unreadable items. It has only three
+// names, so two such sketches often have the same path, and as different kinds of thing.
+pub fn random_sketch(edit rng: random.Rng, levels: Size, folder: Str = "") -> Text {
+  var sketch = ""
+  for name in ["a", "b", "c"] {
+    match rng.below(if levels > 1 { 12 } else { 6 }) {
+      0 | 1 => {}
+      2..=4 => sketch.add("{folder}{name}={rng.below(10).pow(1 + rng.below(3))} ")
+      5 => sketch.add("{folder}{name}? ")
+      kind => {
+        inner = "{folder}{name}{if kind == 6 { "?" } else { "" }}/"
+        sketch.add("{inner} {random_sketch(edit rng, levels - 1, inner)}")
+      }
+    }
+  }
+
+  sketch
+}
