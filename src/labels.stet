@@ -39,6 +39,9 @@ pub fn path_of(trail: [Frozen<Node>], columns: Size) -> Text {
 }
 
 fn mark_of(node: Node) -> Text {
+  // Whatever holds something unreadable is marked unknown, and never as having shrunk.
+  claim if not node.is_complete { result == "?" or result == "?▲" }
+
   doubt = if node.growth?.is_exact else node.is_complete { "" } else { "?" }
   match growth.trend(node) {
     some(:grew) => "{doubt}▲"
@@ -65,6 +68,13 @@ pub fn title(node: Node, columns: Size) -> Text {
 
 // The figures to show beside a title, the most important first.
 pub fn figures(node: Node) -> List<Text> {
+  // A size that may be too low says so, and has no drop beside it.
+  claim if not node.is_complete {
+    result.size >= 1
+      and (result[0] == "unknown" or result[0].starts_with("≥"))
+      and every figure in result[1..] { figure.starts_with("+") }
+  }
+
   size = if node.is_complete {
     size_text(node.bytes)
   } else if node.bytes == 0 {
@@ -91,6 +101,11 @@ pub fn details(node: Node) -> Text {
 
 // Says how the node has changed since the older scan, which was made at `since`.
 pub fn change_text(node: Node, since: Moment) -> Text {
+  // Whatever holds something unreadable is never said to have shrunk, or stayed the same.
+  claim if not node.is_complete and node.growth is not none {
+    result.starts_with("Grew by ") or result.starts_with("Change ")
+  }
+
   change = node.growth else return ""
   clock = time.time_of_day(since)
   when = "since {time.date(since)} {clock.hour.zero_pad(2)}:{clock.minute.zero_pad(2)} UTC"

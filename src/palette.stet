@@ -35,7 +35,20 @@ pub fn border(node: Node, family: Size, level: Size) -> Color {
 }
 
 fn shade(node: Node, family: Size, level: Size) -> Rgb {
-  base = match growth.trend(node) {
+  blend(tint(node, family), white, 0.04 * F64(min(level, 4)))
+}
+
+fn tint(node: Node, family: Size) -> Rgb {
+  // Only what was read in full and is known to be smaller gets the color of shrinking.
+  claim (result == blue)
+    == (node.is_complete and node.growth is some(change) and change.is_exact and change.bytes < 0)
+
+  // What couldn't be read looks unknown, and so does a folder around it that wasn't seen to grow.
+  claim (result == violet)
+    == (node.kind is :unreadable
+      or (node.growth is some(change) and not change.is_exact and change.bytes <= 0))
+
+  match growth.trend(node) {
     _ if node.kind is :unreadable => violet
     some(:grew) => blend(amber, red, share_grown(node).sqrt())
     some(:shrank) => blue
@@ -43,8 +56,6 @@ fn shade(node: Node, family: Size, level: Size) -> Rgb {
     some(:unknown) => violet
     none => if node.kind is :gathered { gray } else { hues[family % hues.size] }
   }
-
-  blend(base, white, 0.04 * F64(min(level, 4)))
 }
 
 // How much of a node that grew is new, from 0 to 1. So the amount of red follows the growth.

@@ -41,6 +41,10 @@ pub fn find(top: Node, path: Str) -> Node {
   node
 }
 
+pub fn all_nodes(top: Node) -> List<Node> {
+  [top] + top.children.flat_map(child => all_nodes(child.value))
+}
+
 // A sketch of `count` files of the same size, named f0, f1 and so on.
 pub fn many_files(count: Size, bytes: Int) -> Text {
   List.filled_by(count, index => "f{index}={bytes}").join(" ")

@@ -134,6 +134,15 @@ test "nothing on the screen says that an unreadable folder has shrunk" {
   expect render(app, "t").text().contains("unknown")
 }
 
+test "a folder around an unreadable one is drawn as unknown, though the rest of it shrank" {
+  app = comparing("home/ann/x=9000 home/bob/x=900", "home/ann? home/bob/x=500")
+  frame = render(app, "t", (80, 24))
+  expect frame.text().contains("?home/ ≥500 B═") and frame.text().contains("UTC unknown")
+  home = background_of(frame, "?home/")
+  bob = background_of(frame, "▼bob/")
+  expect home.0 > home.1 and home.2 > home.0 and bob.2 > 2 * Int(bob.0)
+}
+
 test "growth beside an unreadable folder is shown as partial" {
   text = render(comparing("a/x? a/y=5", "a/x? a/y=25"), "t", (80, 24)).text()
   expect text.contains("?▲a/ ≥25 B +20 B?") and text.contains("in what both scans could read")
