@@ -69,9 +69,12 @@ fn compare_node(now: Node, earlier: Earlier) -> Node {
   growth = if now.is_complete and earlier.exact_bytes() is some(bytes_before) {
     Growth { bytes: now.bytes - bytes_before, is_exact: true }
   } else {
-    // An item is only known to be gone if the folder that held it was read to its end.
-    removed = if now.kind is :folder { earlier.removed_bytes(unmatched) } else { 0 }
-    Growth { bytes: in_children - removed, is_exact: false }
+    // A file that has taken a folder's place is new, however little of that folder was read.
+    added = if now.kind is :file and earlier.lists_everything() { now.bytes } else { in_children }
+
+    // An item is only known to be gone if what's now in its folder's place was read to its end.
+    removed = if now.kind is :unreadable { 0 } else { earlier.removed_bytes(unmatched) }
+    Growth { bytes: added - removed, is_exact: false }
   }
 
   now.compared(growth, children)
@@ -99,7 +102,7 @@ fn Earlier.exact_bytes(self) -> Int? {
   }
 }
 
-// What a folder has lost: the children that had no match, or the file whose place it took.
+// What an item has lost: the children that had no match, or the file whose place it took.
 fn Earlier.removed_bytes(self, unmatched: Map<Text, Frozen<Node>>) -> Int {
   if self is :seen(node) and node.kind is :file { return node.bytes }
   unmatched.values().sum(child => child.bytes)

@@ -1,4 +1,6 @@
-import ./samples { compared, find, tree_of }
+import random
+import ./listing { Found }
+import ./samples { compared, find, listing_of, random_sketch, tree_of }
 
 fn exact(bytes: Int) -> Growth { Growth { bytes, is_exact: true } }
 
@@ -36,6 +38,14 @@ test "in a folder that was only partly read, what wasn't reached isn't gone" {
 test "a file and a folder can take each other's names" {
   expect compared("a=5 b/x=7", "a/x=6 b=9").growth == exact(3)
   expect compared("a=5", "a/x=6 a/y?").growth == partial(1)
+}
+
+test "a file that takes the place of a partly read folder counts, and so does what was in that" {
+  expect compared("a/x=900 a/y?", "a=1 b/x=100").growth == partial(-799)
+  expect compared("a/x=5 a/y?", "a=900").growth == partial(895)
+
+  // What couldn't be read may have been this very file.
+  expect compared("a?", "a=900").growth == partial(0)
 }
 
 test "a gathered block has the growth of its items" {
@@ -93,4 +103,50 @@ fn expect_model(node: Node, path: Str, before: Scan, now: Scan) {
 
 test "a folder's growth is that of the files that both scans could see" (before: Scan, now: Scan) {
   expect_model(find(compared(before.sketch(), now.sketch()), "top"), "top", before, now)
+}
+
+// This model is for any two trees. It works on their listings, one path at a time.
+fn paths_in(sketch: Str) -> Map<Text, Found> {
+  var paths = Map<Text, Found>(), names = List<Text>()
+  for row in listing_of(sketch).rows {
+    names.truncate(row.depth - 1)
+    names.push(row.name)
+    paths["/{names.join("/")}"] = row.found
+  }
+
+  paths
+}
+
+// Returns the size of the file at a path, 0 if there's no file, or none if the scan can't tell.
+fn size_at(paths: Map<Text, Found>, path: Str) -> Int? {
+  match paths.get(path) {
+    some(:file(bytes)) => bytes
+    some(:folder) => 0
+    some(:unreadable) => none
+    none => if path.is_empty() { 0 } else { size_at(paths, path.cut_last('/').0).map(_ => 0) }
+  }
+}
+
+fn expect_paths_model(node: Node, path: Str, before: Map<Text, Found>, now: Map<Text, Found>) {
+  var expected = exact(0)
+  for inner in Set.of(before.keys() + now.keys()) {
+    if not is_within(inner, path) { continue }
+    if size_at(before, inner) is some(was) and size_at(now, inner) is some(size) {
+      expected.bytes += size - was
+    } else {
+      expected.is_exact = false
+    }
+  }
+
+  expect node.growth == expected
+  for child in node.children {
+    expect_paths_model(child.value, "{path}/{child.name}", before, now)
+  }
+}
+
+test "each item's growth is that of the paths that both scans can tell about" (seed: u64) {
+  var rng = random.new(seed)
+  before = random_sketch(edit rng, 4)
+  now = random_sketch(edit rng, 4)
+  expect_paths_model(compared(before, now), "", paths_in(before), paths_in(now))
 }
