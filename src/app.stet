@@ -91,7 +91,7 @@ pub fn App.zoom_to_top(edit self) { @zoom_out_to(1) }
 pub fn App.jump_to_growth(edit self) {
   if @comparison is none { return }
   top = @trail[0]
-  trail: List<Frozen<Node>> = if culprit.find(top) is some(found) { found.trail } else { [top] }
+  trail = culprit.find(top) else [top]
   grew_most = trail[trail.size - 1].children.max_by(child => culprit.grown(child.value))?.name
   @go_to(trail, grew_most)
   @has_just_jumped = true

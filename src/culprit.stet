@@ -5,10 +5,14 @@
 // against the `peak`, which is the most that it or a folder around it grew.
 import ./tree { Node }
 
-// The trail leads from the top folder down to the culprit.
-pub data Culprit { trail: List<Frozen<Node>>, peak: Int }
+// It leads from the top folder down to the culprit.
+pub type Trail = List<Frozen<Node>>
 
-pub fn grown(node: Node) -> Int { node.growth?.bytes else 0 }
+pub fn grown(node: Node) -> Int {
+  claim if node.growth is some(change) { result == change.bytes } else { result == 0 }
+
+  node.growth?.bytes else 0
+}
 
 // This is a folder that grew by more than half of `amount`, or has one somewhere below it.
 spec fn holds_most_of(node: Node, amount: Int) -> Bool {
@@ -17,53 +21,77 @@ spec fn holds_most_of(node: Node, amount: Int) -> Bool {
       or any child in node.children { holds_most_of(child.value, amount) })
 }
 
-spec fn is_answer(culprit: Culprit, top: Frozen<Node>, amount: Int) -> Bool {
-  trail = culprit.trail
-  last = trail.last() else return false
-  trail[0] == top
-    and every at in 1..trail.size { trail[at - 1].children.has(trail[at]) }
-    and culprit.peak >= amount
-    and (culprit.peak == amount or any node in trail { grown(node.value) == culprit.peak })
-    and last.kind is not :file
-    and 2 * grown(last.value) > culprit.peak
-    and every child in last.children { not holds_most_of(child.value, culprit.peak) }
+// `around` is the most that a folder around the trail's first one grew.
+pub spec fn is_answer(trail: [Frozen<Node>], around: Int) -> Bool {
+  folder = trail.first() else return false
+  peak = max(around, grown(folder.value))
+  if folder.kind is :file { return false }
+
+  // It ends at a folder with most of the growth, which has no such folder below it.
+  next = trail.get(1)
+    else return 2 * grown(folder.value) > peak
+      and every child in folder.children { not holds_most_of(child.value, peak) }
+
+  // On the way, of the children that lead to such a folder, it takes one that grew most.
+  folder.children.has(next)
+    and every child in folder.children {
+      not holds_most_of(child.value, peak) or grown(child.value) <= grown(next.value)
+    }
+    and is_answer(trail[1..], peak)
+}
+
+// No folder takes the blame for one around it unless it grew by more than half as much.
+pub spec fn is_fair(trail: [Frozen<Node>]) -> Bool {
+  blamed = trail.last() else return false
+  every folder in trail { 2 * grown(blamed.value) > grown(folder.value) }
 }
 
 // Returns none if the top folder hasn't grown.
-pub fn find(top: Frozen<Node>) -> Culprit? {
+pub fn find(top: Frozen<Node>) -> Trail? {
   claim (result is not none) == (top.kind is not :file and grown(top.value) > 0)
-  claim if result is some(culprit) { is_answer(culprit, top, grown(top.value)) }
+  claim if result is some(trail) {
+    trail.first() == top and is_answer(trail, 0) and is_fair(trail)
+  }
 
   if grown(top.value) <= 0 { return none }
-  search(top, grown(top.value))
+  search(top, 0)
 }
 
-fn search(node: Frozen<Node>, amount: Int) -> Culprit? {
-  proved require amount > 0
-  claim (result is not none) == holds_most_of(node.value, amount)
-  claim if result is some(culprit) { is_answer(culprit, node, amount) }
+fn search(node: Frozen<Node>, around: Int) -> Trail? {
+  proved require around > 0 or grown(node.value) > 0
+  claim (result is not none) == holds_most_of(node.value, around)
+  claim if result is some(trail) { trail.first() == node and is_answer(trail, around) }
+  claim if result is some(trail) {
+    is_fair(trail) and 2 * grown(trail[trail.size - 1].value) > around
+  }
 
   if node.kind is :file { return none }
-  peak = max(amount, grown(node.value))
+  peak = max(around, grown(node.value))
 
   // If several children lead to a culprit, the one that grew most wins.
-  var best: Culprit? = none
+  var best: Trail? = none
   for at, child in node.children {
-    invariant (best is none)
-      == every done in node.children[..at] { not holds_most_of(done.value, peak) }
+    invariant every done in node.children[..at] {
+      not holds_most_of(done.value, peak)
+        or (best is some(found)
+          and found.first() is some(first)
+          and grown(done.value) <= grown(first.value))
+    }
 
     // What has been found is a right answer for one of the children.
     invariant if best is some(found) {
-      any done in node.children { is_answer(found, done, peak) }
+      found.first() is some(first)
+        and node.children.has(first)
+        and holds_most_of(first.value, peak)
+        and is_answer(found, peak)
+        and is_fair(found)
+        and 2 * grown(found[found.size - 1].value) > peak
     }
 
-    if best is some(found) and grown(found.trail[0].value) >= grown(child.value) { continue }
+    if best is some(found) and grown(found[0].value) >= grown(child.value) { continue }
     if search(child, peak) is some(found) { best = found }
   }
 
-  if take best is some(found) {
-    return Culprit { trail: [node] + found.trail, peak: found.peak }
-  }
-
-  if grown(node.value) > peak / 2 { Culprit { trail: [node], peak } } else { none }
+  if take best is some(found) { return [node] + found }
+  if grown(node.value) > peak / 2 { [node] } else { none }
 }

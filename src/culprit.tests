@@ -1,8 +1,9 @@
-import ./samples { compared }
+import random
+import ./samples { compared, random_sketch }
 
 fn blamed(before: Str, now: Str) -> Text? {
-  culprit = try find(Frozen.of(compared(before, now)))
-  culprit.trail[1..].map(node => copy node.name).join("/")
+  trail = try find(Frozen.of(compared(before, now)))
+  trail[1..].map(node => copy node.name).join("/")
 }
 
 test "it goes as deep as more than half of the growth does" {
@@ -32,6 +33,14 @@ test "backups that replace each other don't take the blame from real growth" {
   expect blamed("backups/monday/x=900", "backups/tuesday/x=900 mail/x=20") == "mail"
 }
 
+test "a folder needs half the growth of each folder around it, and not just of the total" {
+  expect blamed("old/x=90", "a/x/f=40 a/y/f=30 a/z/f=30") == "a"
+}
+
+test "of two branches with most of the growth, the one that grew more wins, whatever its size" {
+  expect blamed("big/x=900 old/x=100", "big/x=960 small/x=70") == "small"
+}
+
 test "a removal beside the culprit doesn't hide it" {
   expect blamed("a/old/x=50", "a/new/x=80 b/x=35 c/x=35") == "a/new"
 }
@@ -56,4 +65,30 @@ test "when nothing shrinks, it's the deepest folder with more than half" (added:
 
   now = List.filled_by(7, at => "{folders[at]}/file={added[at]}").join(" ")
   expect blamed("", now) == deepest
+}
+
+// Lists the ways down to each folder that grew by more than half of every folder on the way.
+fn suspects(way: [Node]) -> List<List<Node>> {
+  folder = way[way.size - 1]
+  if folder.kind is :file { return [] }
+  below = folder.children.flat_map(child => suspects(way + [child.value]))
+  if way.all(around => 2 * grown(folder) > grown(around)) { below + [copy way] } else { below }
+}
+
+test "whatever grew or shrank, it's the suspect whose branch grew most" (seed: u64) {
+  var rng = random.new(seed)
+  top = compared(random_sketch(edit rng, 4), random_sketch(edit rng, 4))
+  trail = find(Frozen.of(top)) else {
+    expect grown(top) <= 0
+    return
+  }
+
+  found = trail.map(node => node.value)
+  ways = suspects([top])
+  expect grown(top) > 0 and ways.has(found)
+  for way in ways {
+    if way.size <= found.size and way == found[..way.size] { continue }
+    fork = (List.filled_by(way.size, at => found.get(at) == way[at]).find(false) else panic("same"))
+    expect fork < found.size and grown(way[fork]) <= grown(found[fork])
+  }
 }
