@@ -23,9 +23,22 @@ pub type App {
 }
   claim not @trail.is_empty()
   claim tiles.shows(@blocks.value, @trail[@trail.size - 1], @area)
+  // No key changes the tree, or what it was compared with.
+  claim every method {
+    identical(@trail[0], (old @trail)[0]) and @comparison == old @comparison
+  }
+
+// The map shows the folder that explains the growth, or the top folder if that hasn't grown.
+spec fn is_at_culprit(app: App) -> Bool {
+  top = app.trail[0]
+  if top.kind is :file or culprit.grown(top.value) <= 0 { return app.trail.size == 1 }
+  culprit.is_answer(app.trail, 0) and culprit.is_fair(app.trail)
+}
 
 // It has no blocks until it's given a size.
 pub fn App.new(take top: Node) -> App {
+  claim result.trail == [Frozen.of(old top)] and result.comparison is none
+
   App {
     trail: [Frozen.of(top)],
     area: Rect { x: 0, y: 0, width: 0, height: 0 },
@@ -36,6 +49,10 @@ pub fn App.new(take top: Node) -> App {
 
 // It starts at the folder that explains the growth.
 pub fn App.comparing(now: Snapshot, take older: Snapshot) -> App {
+  claim growth.is_compared(result.trail[0].value, now.top, :seen(Frozen.of((old older).top)))
+  claim result.comparison?.since == (old older).scanned
+  claim is_at_culprit(result)
+
   comparison = Comparison { since: older.scanned, warning: mismatch(now, older) }
   var app = App { ..App.new(growth.compare(now.top, take older.top)), comparison }
   app.jump_to_growth()
@@ -89,6 +106,8 @@ pub fn App.zoom_to_top(edit self) { @zoom_out_to(1) }
 // Zooms to the folder that explains most of the growth, or to the top if there's none, and selects
 // what grew most there.
 pub fn App.jump_to_growth(edit self) {
+  claim if @comparison is none { identical(self, old self) } else { is_at_culprit(self) }
+
   if @comparison is none { return }
   top = @trail[0]
   trail = culprit.find(top) else [top]
@@ -105,7 +124,7 @@ fn App.zoom_out_to(edit self, levels: Size) {
 }
 
 fn App.go_to(edit self, take trail: List<Frozen<Node>>, take selected_name: Text?) {
-  proved require not trail.is_empty()
+  proved require not trail.is_empty() and identical(trail[0], @trail[0])
 
   @blocks = Frozen.of(tiles.nest(trail[trail.size - 1], @area))
   @trail = trail
