@@ -40,6 +40,10 @@ pub fn Rect.cut(self, axis: Axis, at: Size) -> (Rect, Rect) {
 
 // Returns what's left inside a border of one cell, which may be nothing.
 pub fn Rect.inside(self) -> Rect {
+  claim every x: Int, y: Int {
+    covers(result, x, y) == (covers(self, x - 1, y - 1) and covers(self, x + 1, y + 1))
+  }
+
   Rect { x: @x + 1, y: @y + 1, width: max(@width - 2, 0), height: max(@height - 2, 0) }
 }
 

@@ -1,7 +1,7 @@
 // Decides which of a folder's children are drawn, gathers the rest, and gives each block its place.
 import ./rect { Rect }
 import ./squarify
-import ./tree { Node, accounts_for, total_bytes }
+import ./tree { Node, accounts_for, same_items, total_bytes }
 
 // A child is drawn if its share comes to this many cells, which is about a box with a short name.
 const min_cells = 16
@@ -21,6 +21,7 @@ fn lay_out(parent: Node, area: Rect) -> List<Tile> {
   claim rect.fill(result.map(tile => tile.rect), area)
   claim every tile in result { tile.rect.width > 0 and tile.rect.height > 0 }
   claim total_bytes(result.map(tile => tile.node)) == parent.bytes
+  claim same_items(result.map(tile => tile.node), parent.children)
   claim result.all(tile => tile.node.is_complete) == parent.children.all(child => child.is_complete)
 
   var blocks = choose_blocks(parent, area.cells())
@@ -42,6 +43,7 @@ fn choose_blocks(parent: Node, cells: Int) -> List<Frozen<Node>> {
   proved require not parent.children.is_empty() and cells > 0
   claim 1 <= result.size <= cells
   claim accounts_for(result, parent.children)
+  claim same_items(result, parent.children)
 
   (blocks, small) = sift(parent, cells)
   if small.is_empty() { return blocks }
@@ -62,6 +64,7 @@ fn sift(parent: Node, cells: Int) -> (List<Frozen<Node>>, List<Frozen<Node>>) {
   claim result.0.size <= cells / min_cells
   claim result.0.size + result.1.size == parent.children.size
   claim accounts_for(result.0 + result.1, parent.children)
+  claim same_items(result.0 + result.1, parent.children)
 
   room = cells / min_cells
   var drawn = List<Frozen<Node>>(), small = List<Frozen<Node>>(), room_for_unknown = room / 8
@@ -85,6 +88,7 @@ fn batches(nodes: [Frozen<Node>], max_count: Int) -> List<Frozen<Node>> {
   proved require not nodes.is_empty() and max_count > 0
   claim 1 <= result.size <= max_count
   claim accounts_for(result, nodes)
+  claim same_items(result, nodes)
 
   if max_count == 1 or nodes.size == 1 { return [as_one_block(nodes)] }
   first_size = max(nodes.size / max_count, 1)
@@ -94,6 +98,7 @@ fn batches(nodes: [Frozen<Node>], max_count: Int) -> List<Frozen<Node>> {
 // A single item takes no more room than a block for it would, so it's drawn as itself.
 fn as_one_block(nodes: [Frozen<Node>]) -> Frozen<Node> {
   claim accounts_for([result], nodes)
+  claim same_items([result], nodes)
 
   if nodes is [only] { only } else { Frozen.of(Node.gathering(copy nodes)) }
 }
@@ -104,12 +109,33 @@ pub type Block {
   pub readonly rect: Rect,
   pub readonly contents: List<Block>,
 }
-  claim @contents.is_empty() or shows(@contents, @node, @rect.inside())
+  claim if is_nested(@node, @rect) {
+    shows(@contents, @node, @rect.inside())
+  } else {
+    @contents.is_empty()
+  }
 
-// The blocks fill the area, and unless it's empty, they add up to `parent`.
+// What's in a folder is drawn inside its border if that has 10 by 3 cells.
+spec fn is_nested(node: Frozen<Node>, border: Rect) -> Bool {
+  node.kind is :folder
+    and not node.children.is_empty()
+    and border.width >= 12
+    and border.height >= 5
+}
+
+// The blocks fill the area. Unless it's empty, each can be seen, they add up to `parent`, and each
+// of its items is in just one of them.
 pub spec fn shows(blocks: [Block], parent: Frozen<Node>, area: Rect) -> Bool {
+  nodes = blocks.map(block => block.node)
   rect.fill(blocks.map(block => block.rect), area)
-    and (blocks.is_empty() or total_bytes(blocks.map(block => block.node)) == parent.bytes)
+    and every block in blocks { block.rect.width > 0 and block.rect.height > 0 }
+    and (blocks.is_empty() or total_bytes(nodes) == parent.bytes)
+    and (blocks.is_empty()
+      or if parent.children.is_empty() {
+        nodes == [parent]
+      } else {
+        same_items(nodes, parent.children)
+      })
 }
 
 // Lays out `parent`, and then each folder in it, for as many levels as there's room for. If nothing
@@ -125,7 +151,11 @@ pub fn nest(parent: Frozen<Node>, area: Rect) -> List<Block> {
 }
 
 fn contents_of(tile: Tile) -> List<Block> {
-  claim result.is_empty() or shows(result, tile.node, tile.rect.inside())
+  claim if is_nested(tile.node, tile.rect) {
+    shows(result, tile.node, tile.rect.inside())
+  } else {
+    result.is_empty()
+  }
 
   if tile.node.kind is not :folder or tile.node.children.is_empty() { return [] }
   inside = tile.rect.inside()

@@ -41,6 +41,21 @@ pub spec fn accounts_for(blocks: [Frozen<Node>], nodes: [Frozen<Node>]) -> Bool 
     and blocks.all(block => block.is_complete) == nodes.all(node => node.is_complete)
 }
 
+// How many times `item` is among the blocks, either as itself or gathered in one.
+pub spec fn times_among(blocks: [Frozen<Node>], item: Frozen<Node>) -> Int {
+  blocks.sum(block => times_in(block, item))
+}
+
+pub spec fn times_in(block: Frozen<Node>, item: Frozen<Node>) -> Int {
+  if block.kind is :gathered { return block.children.sum(child => times_in(child, item)) }
+  if identical(block, item) { 1 } else { 0 }
+}
+
+// No item is left out of the blocks, or is in two, and they have nothing else.
+pub spec fn same_items(blocks: [Frozen<Node>], nodes: [Frozen<Node>]) -> Bool {
+  every item: Frozen<Node> { times_among(blocks, item) == times_among(nodes, item) }
+}
+
 pub fn Node.file(name: Str, bytes: ByteCount) -> Node {
   Node { name, kind: :file, bytes, files: 1, is_complete: true, children: [] }
 }
@@ -69,6 +84,7 @@ pub fn Node.holding(name: Str, kind: Kind, take children: List<Frozen<Node>>) ->
 pub fn Node.gathering(take items: List<Frozen<Node>>) -> Node {
   claim result.bytes == total_bytes(old items)
   claim result.is_complete == (old items).all(item => item.is_complete)
+  claim result.kind is :gathered and is_permutation(result.children, old items)
 
   block = Node.holding("", :gathered, items) catch _ { panic("a part is larger than its folder") }
   var total = Growth { bytes: 0, is_exact: block.is_complete }
