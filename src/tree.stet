@@ -29,6 +29,7 @@ pub type Node {
 }
   // A folder's size is exactly that of its contents.
   claim if @kind is :file { @children.is_empty() } else { @bytes == total_bytes(@children) }
+  claim @files == if @kind is :file { 1 } else { @children.sum(child => child.files) }
   // Whatever holds something unreadable is marked too.
   claim @is_complete == (@kind is not :unreadable and @children.all(child => child.is_complete))
   claim if @growth is some(growth) and growth.is_exact { @is_complete }
@@ -86,6 +87,13 @@ pub fn Node.gathering(take items: List<Frozen<Node>>) -> Node {
   claim result.is_complete == (old items).all(item => item.is_complete)
   claim result.kind is :gathered and is_permutation(result.children, old items)
 
+  // Its growth is that of its items, and is only exact if all of theirs is.
+  claim (result.growth is not none) == result.children.all(item => item.growth is not none)
+  claim if result.growth is some(total) {
+    total.bytes == result.children.sum(item => item.growth?.bytes else 0)
+      and total.is_exact == result.children.all(item => item.growth?.is_exact == true)
+  }
+
   block = Node.holding("", :gathered, items) catch _ { panic("a part is larger than its folder") }
   var total = Growth { bytes: 0, is_exact: block.is_complete }
   for item in block.children {
@@ -102,6 +110,7 @@ pub fn Node.gathering(take items: List<Frozen<Node>>) -> Node {
 // Returns this node with its growth, given its children with theirs.
 pub fn Node.compared(self, growth: Growth, take children: List<Frozen<Node>>) -> Node {
   proved require children.size == @children.size and accounts_for(children, @children)
+  proved require children.sum(child => child.files) == @children.sum(child => child.files)
   proved require @is_complete or not growth.is_exact
 
   Node {
