@@ -1,4 +1,5 @@
-import ./samples { many_files, tree_of }
+import random
+import ./samples { many_files, random_sketch, tree_of }
 
 fn opened(sketch: Str, width: Size = 80, height: Size = 21) -> App {
   var app = App.new(tree_of(sketch))
@@ -8,12 +9,16 @@ fn opened(sketch: Str, width: Size = 80, height: Size = 21) -> App {
 
 fn App.selection(self) -> Node { (@selected_node() else panic("nothing is selected")).value }
 
-// Returns the names of the files that the arrows and Enter lead to.
-fn reachable_files(start: App, zooms_left: Int) -> List<Text> {
-  if start.current().kind is :file { return [start.current().name] }
+// Returns the paths of the files and empty folders that the arrows and Enter lead to.
+fn reachable_paths(start: App, zooms_left: Int) -> List<Text> {
+  if start.current().children.is_empty() {
+    items = start.trail[1..].filter(node => node.kind is not :gathered)
+    return [items.map(node => "/{node.name}").join("")]
+  }
+
   expect zooms_left > 0
 
-  var seen = Set<Size?>(), waiting: List<App> = [start], names = List<Text>()
+  var seen = Set<Size?>(), waiting: List<App> = [start], paths = List<Text>()
   while waiting.pop() is some(app) {
     if not seen.add(app.selected()) { continue }
     for direction in Direction.all {
@@ -24,10 +29,12 @@ fn reachable_files(start: App, zooms_left: Int) -> List<Text> {
 
     var zoomed = copy app
     zoomed.zoom_in()
-    names.append(reachable_files(zoomed, zooms_left - 1))
+    paths.append(reachable_paths(zoomed, zooms_left - 1))
+    zoomed.zoom_out()
+    expect zoomed.trail.size == app.trail.size and zoomed.selected() == app.selected()
   }
 
-  names
+  paths
 }
 
 test "the arrows and Enter reach every file, in just one way" (
@@ -37,12 +44,26 @@ test "the arrows and Enter reach every file, in just one way" (
 ) {
   sketch = "a=1 " + List.filled_by(sizes.size, index => "f{index}={sizes[index]}").join(" ")
   app = opened(sketch, 16 + width % 80, 4 + height % 30)
-  expect reachable_files(app, sizes.size + 2).sorted()
-    == app.current().children.map(child => copy child.name).sorted()
+  expect reachable_paths(app, sizes.size + 2).sorted()
+    == app.current().children.map(child => "/{child.name}").sorted()
 }
 
 test "any of thousands of equal files is a few zooms away" {
-  expect reachable_files(opened("big=900000 {many_files(2000, each(0, 1))}"), 4).size == 2001
+  expect reachable_paths(opened("big=900000 {many_files(2000, each(0, 1))}"), 4).size == 2001
+}
+
+fn paths_below(node: Node, path: Str) -> List<Text> {
+  if node.children.is_empty() { return [path] }
+  node.children.flat_map(child => paths_below(child.value, "{path}/{child.name}"))
+}
+
+test "they reach every item of a nested tree too, and Esc comes back to the same block" (
+  seed: u64,
+) {
+  var rng = random.new(seed)
+  sketch = "{random_sketch(edit rng, 4)} {many_files(1 + rng.below(12), rng.below(3))}"
+  start = opened(sketch, 8 + rng.below(40), 4 + rng.below(12))
+  expect reachable_paths(start, 30).sorted() == paths_below(start.current().value, "").sorted()
 }
 
 test "the selection survives a resize that gathers it" {

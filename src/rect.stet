@@ -1,4 +1,5 @@
 // Rectangles of character cells. Columns count to the right and rows downward, from 0.
+part proofs/arrows
 
 // A cell is about twice as tall as it's wide.
 pub const cell_aspect = 2
@@ -50,7 +51,7 @@ pub fn Rect.inside(self) -> Rect {
 pub type Direction = left | right | up | down
 
 // Returns which of the parts touches `from` on that side, level with its top left corner, where its
-// label is. Every cut of a map runs right across what it divides, so these steps reach every part.
+// label is. These steps reach every part, as `arrows_reach` proves.
 pub fn neighbor(parts: [Rect], from: Rect, direction: Direction) -> Size? {
   (x, y): (Int, Int) = match direction {
     :left => (from.x - 1, from.y)

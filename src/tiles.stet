@@ -15,6 +15,11 @@ const min_nested_height = 3
 
 data Tile { node: Frozen<Node>, rect: Rect }
 
+// On a map of 32 cells or more, opening a gathered block has to take it apart.
+spec fn must_split(parent: Node, cells: Int) -> Bool {
+  parent.kind is :gathered and parent.children.size >= 2 and cells >= 32
+}
+
 // Returns the tiles for what's in `parent`, the largest first.
 fn lay_out(parent: Node, area: Rect) -> List<Tile> {
   proved require not parent.children.is_empty(), area.width > 0 and area.height > 0
@@ -22,6 +27,7 @@ fn lay_out(parent: Node, area: Rect) -> List<Tile> {
   claim every tile in result { tile.rect.width > 0 and tile.rect.height > 0 }
   claim total_bytes(result.map(tile => tile.node)) == parent.bytes
   claim same_items(result.map(tile => tile.node), parent.children)
+  claim if must_split(parent, area.width * area.height) { result.size >= 2 }
   claim result.all(tile => tile.node.is_complete) == parent.children.all(child => child.is_complete)
 
   var blocks = choose_blocks(parent, area.cells())
@@ -44,6 +50,7 @@ fn choose_blocks(parent: Node, cells: Int) -> List<Frozen<Node>> {
   claim 1 <= result.size <= cells
   claim accounts_for(result, parent.children)
   claim same_items(result, parent.children)
+  claim if must_split(parent, cells) { result.size >= 2 }
 
   (blocks, small) = sift(parent, cells)
   if small.is_empty() { return blocks }
@@ -87,6 +94,7 @@ fn sift(parent: Node, cells: Int) -> (List<Frozen<Node>>, List<Frozen<Node>>) {
 fn batches(nodes: [Frozen<Node>], max_count: Int) -> List<Frozen<Node>> {
   proved require not nodes.is_empty() and max_count > 0
   claim 1 <= result.size <= max_count
+  claim if max_count >= 2 and nodes.size >= 2 { result.size >= 2 }
   claim accounts_for(result, nodes)
   claim same_items(result, nodes)
 
@@ -142,6 +150,7 @@ pub spec fn shows(blocks: [Block], parent: Frozen<Node>, area: Rect) -> Bool {
 // is in it, it's drawn itself.
 pub fn nest(parent: Frozen<Node>, area: Rect) -> List<Block> {
   claim shows(result, parent, area)
+  claim if must_split(parent.value, area.width * area.height) { result.size >= 2 }
 
   if area.width == 0 or area.height == 0 { return [] }
   if parent.children.is_empty() { return [Block { node: parent, rect: area, contents: [] }] }
