@@ -27,11 +27,42 @@ pub spec fn is_all_read(rows: [Row]) -> Bool {
   every row in rows { row.found is not :unreadable }
 }
 
+// The row is beside the one before it or further out, or is the first in that one's folder.
+spec fn has_a_folder(rows: [Row], at: Int) -> Bool {
+  row = rows.get(at) else return true
+  previous = rows.get(at - 1) else return row.depth == 1
+  row.depth <= previous.depth + if previous.found is :file(_) { 0 } else { 1 }
+}
+
+// The folder whose rows begin at `start` hasn't ended before `end`.
+spec fn is_open(rows: [Row], start: Int, end: Int, depth: Int) -> Bool {
+  every at in 0..rows.size { not (start <= at < end) or rows[at].depth >= depth }
+}
+
+spec fn is_repeat(rows: [Row], at: Int) -> Bool {
+  row = rows.get(at) else return false
+  any earlier in 0..at {
+    rows[earlier].name == row.name
+      and rows[earlier].depth == row.depth
+      and is_open(rows, earlier, at, row.depth)
+  }
+}
+
+spec fn is_sound(rows: [Row]) -> Bool {
+  every at in 0..rows.size { has_a_folder(rows, at) and not is_repeat(rows, at) }
+    and listed_bytes(rows) <= Int.max_value()
+}
+
 pub fn Listing.encode(self) -> Text { json.encode(self) }
 
 pub fn Listing.decode(saved: [u8]) -> Listing { json.decode_saved<Listing>(saved) }
 
+pub proof fn reads_back(saved: Listing) { claim Listing.decode(saved.encode()) == saved }
+
 pub fn Listing.to_tree(self) -> Node {
+  // A listing is refused just if it doesn't describe a tree, or is too large.
+  claim succeeds == is_sound(@rows)
+
   // Every file is counted once, and no unreadable folder is forgotten.
   claim if succeeds { result.bytes == listed_bytes(@rows) }
   claim if succeeds { result.is_complete == is_all_read(@rows) }
@@ -44,6 +75,24 @@ pub fn Listing.to_tree(self) -> Node {
 // Returns the contents of the folder whose rows begin at `start`, and where those rows end.
 fn read_folder(rows: [Row], start: Size, depth: Int) -> (List<Frozen<Node>>, Size) {
   require start <= rows.size
+  proved require if start == 0 {
+    depth == 1
+  } else {
+    rows[start - 1].depth == depth - 1 and rows[start - 1].found is not :file(_)
+  }
+
+  claim if fails { not is_sound(rows) }
+  claim if succeeds { is_open(rows, start, result.1, depth) }
+  claim if succeeds {
+    every at in start..result.1 { has_a_folder(rows, at) and not is_repeat(rows, at) }
+  }
+
+  claim if succeeds {
+    result.1 == rows.size
+      or rows[result.1].depth < depth
+      or (rows[result.1].depth > depth and not has_a_folder(rows, result.1))
+  }
+
   claim if succeeds { start <= result.1 <= rows.size }
   claim if succeeds {
     tree.total_bytes(result.0) == listed_bytes(rows[start..result.1])
@@ -57,6 +106,14 @@ fn read_folder(rows: [Row], start: Size, depth: Int) -> (List<Frozen<Node>>, Siz
   while at < rows.size and rows[at].depth == depth {
     invariant start <= at <= rows.size
     invariant tree.total_bytes(nodes) == listed_bytes(rows[start..at])
+    invariant is_open(rows, start, at, depth)
+    invariant every done in start..at { has_a_folder(rows, done) and not is_repeat(rows, done) }
+    invariant every name: Text {
+      names.has(name)
+        == any done in start..at { rows[done].depth == depth and rows[done].name == name }
+    }
+
+    invariant at == rows.size or rows[at].depth <= depth or not has_a_folder(rows, at)
 
     row = rows[at]
     if not names.add(row.name) { fail Damage.listed_twice(row.name) }

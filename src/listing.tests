@@ -34,6 +34,31 @@ test "a listing that's cut short anywhere is refused" {
   for end in 0..saved.size { expect Listing.decode(saved.bytes[..end]) fails _ }
 }
 
+test "a listing with a byte of its structure missing or changed is refused" {
+  saved = listing_of("X/Y=7 Z?").encode().replace("/drive", "/")
+  for at, byte in saved.bytes {
+    // Another name is still a listing, and nothing can tell that it was changed.
+    if "/XYZ".has(byte) { continue }
+    expect Listing.decode(concat([saved[..at], "#", saved[at + 1..]])) fails _
+    if not byte.is_digit() { expect Listing.decode(saved[..at] + saved[at + 1..]) fails _ }
+  }
+}
+
+test "a listing without one of its fields, with a wrong depth or with more after it is refused" {
+  saved = listing_of("a=7").encode()
+  for (sound, damaged) in [
+    (`"folder":"/drive",`, ""),
+    (`,"rows":[{"depth":1,"name":"a","found":{"file":7}}]`, ""),
+    (`,"found":{"file":7}`, ""),
+    (`"depth":1`, `"depth":0`),
+    (`"depth":1`, `"depth":10001`),
+    ("]}", `],"rows":[]}`),
+    (saved[..], (saved + saved)[..]),
+  ] {
+    expect Listing.decode(saved.replace(sound, damaged)) fails _
+  }
+}
+
 test "a negative size is refused" {
   expect Listing.decode(listing_of("a=7").encode().replace(":7", ":-7")) fails _
 }
