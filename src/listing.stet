@@ -23,6 +23,8 @@ pub spec fn listed_bytes(rows: [Row]) -> Int {
   rows.sum(row => if row.found is :file(bytes) { bytes } else { 0 })
 }
 
+spec fn listed_files(rows: [Row]) -> Int { rows.count(row => row.found is :file(_)) }
+
 pub spec fn is_all_read(rows: [Row]) -> Bool {
   every row in rows { row.found is not :unreadable }
 }
@@ -39,6 +41,7 @@ spec fn is_open(rows: [Row], start: Int, end: Int, depth: Int) -> Bool {
   every at in 0..rows.size { not (start <= at < end) or rows[at].depth >= depth }
 }
 
+// An earlier row in the same folder has this one's name.
 spec fn is_repeat(rows: [Row], at: Int) -> Bool {
   row = rows.get(at) else return false
   any earlier in 0..at {
@@ -53,6 +56,28 @@ spec fn is_sound(rows: [Row]) -> Bool {
     and listed_bytes(rows) <= Int.max_value()
 }
 
+// Each row of the folder whose rows begin at `start` is among the nodes, with all that's below it.
+spec fn are_placed(nodes: [Frozen<Node>], rows: [Row], start: Int, depth: Int) -> Bool {
+  decreases (rows.size - start, 1)
+
+  every at in 0..rows.size {
+    not (start <= at and rows[at].depth == depth and is_open(rows, start, at, depth))
+      or any node in nodes { is_node_of(node.value, rows, at) }
+  }
+}
+
+spec fn is_node_of(node: Node, rows: [Row], at: Int) -> Bool {
+  decreases (rows.size - at, 0)
+
+  row = rows.get(at) else return false
+  node.name == row.name and match row.found {
+    :file(bytes) => node.kind is :file and node.bytes == bytes
+    :folder => node.kind is :folder and are_placed(node.children, rows, at + 1, row.depth + 1)
+    :unreadable =>
+      node.kind is :unreadable and are_placed(node.children, rows, at + 1, row.depth + 1)
+  }
+}
+
 pub fn Listing.encode(self) -> Text { json.encode(self) }
 
 pub fn Listing.decode(saved: [u8]) -> Listing { json.decode_saved<Listing>(saved) }
@@ -63,8 +88,14 @@ pub fn Listing.to_tree(self) -> Node {
   // A listing is refused just if it doesn't describe a tree, or is too large.
   claim succeeds == is_sound(@rows)
 
+  // Every row is in the tree at its own path, with its size, or marked unreadable.
+  claim if succeeds {
+    result.name == @folder and result.kind is :folder and are_placed(result.children, @rows, 0, 1)
+  }
+
   // Every file is counted once, and no unreadable folder is forgotten.
   claim if succeeds { result.bytes == listed_bytes(@rows) }
+  claim if succeeds { result.files == listed_files(@rows) }
   claim if succeeds { result.is_complete == is_all_read(@rows) }
 
   (children, end) = read_folder(@rows, 0, 1)
@@ -82,47 +113,48 @@ fn read_folder(rows: [Row], start: Size, depth: Int) -> (List<Frozen<Node>>, Siz
   }
 
   claim if fails { not is_sound(rows) }
-  claim if succeeds { is_open(rows, start, result.1, depth) }
+
+  // It reads sound rows up to the folder's end, or up to one that's in no folder.
   claim if succeeds {
-    every at in start..result.1 { has_a_folder(rows, at) and not is_repeat(rows, at) }
+    start <= result.1 <= rows.size and is_sound_part(rows, start, result.1, depth)
   }
 
-  claim if succeeds {
-    result.1 == rows.size
-      or rows[result.1].depth < depth
+  claim if succeeds and result.1 < rows.size {
+    rows[result.1].depth < depth
       or (rows[result.1].depth > depth and not has_a_folder(rows, result.1))
   }
 
-  claim if succeeds { start <= result.1 <= rows.size }
-  claim if succeeds {
-    tree.total_bytes(result.0) == listed_bytes(rows[start..result.1])
-  }
-
-  claim if succeeds {
-    result.0.all(node => node.is_complete) == is_all_read(rows[start..result.1])
-  }
+  claim if succeeds and has_a_folder(rows, result.1) { are_placed(result.0, rows, start, depth) }
+  claim if succeeds { adds_up(result.0, rows[start..result.1]) }
 
   var nodes = List<Frozen<Node>>(), names = Set<Text>(), at = start
   while at < rows.size and rows[at].depth == depth {
-    invariant start <= at <= rows.size
-    invariant tree.total_bytes(nodes) == listed_bytes(rows[start..at])
-    invariant is_open(rows, start, at, depth)
-    invariant every done in start..at { has_a_folder(rows, done) and not is_repeat(rows, done) }
+    invariant start <= at <= rows.size and is_sound_part(rows, start, at, depth)
+    invariant at == rows.size or rows[at].depth <= depth or not has_a_folder(rows, at)
+    invariant adds_up(nodes, rows[start..at])
+    invariant every done in start..at {
+      not has_a_folder(rows, at)
+        or rows[done].depth != depth
+        or any node in nodes { is_node_of(node.value, rows, done) }
+    }
+
     invariant every name: Text {
       names.has(name)
         == any done in start..at { rows[done].depth == depth and rows[done].name == name }
     }
 
-    invariant at == rows.size or rows[at].depth <= depth or not has_a_folder(rows, at)
-
     row = rows[at]
-    if not names.add(row.name) { fail Damage.listed_twice(row.name) }
+    if not names.add(row.name) {
+      prove is_repeat(rows, at)
+      fail Damage.listed_twice(row.name)
+    }
 
     if row.found is :file(bytes) {
       nodes.push(Frozen.of(Node.file(row.name, bytes)))
       at += 1
     } else {
       (children, end) = read_folder(rows, at + 1, depth + 1)
+      prove listed_bytes(rows[at + 1..end]) <= listed_bytes(rows)
       kind: tree.Kind = if row.found is :unreadable { :unreadable } else { :folder }
       nodes.push(Frozen.of(Node.holding(row.name, kind, children)))
       at = end
@@ -130,4 +162,15 @@ fn read_folder(rows: [Row], start: Size, depth: Int) -> (List<Frozen<Node>>, Siz
   }
 
   (nodes, at)
+}
+
+spec fn is_sound_part(rows: [Row], start: Int, end: Int, depth: Int) -> Bool {
+  is_open(rows, start, end, depth)
+    and every at in start..end { has_a_folder(rows, at) and not is_repeat(rows, at) }
+}
+
+spec fn adds_up(nodes: [Frozen<Node>], rows: [Row]) -> Bool {
+  tree.total_bytes(nodes) == listed_bytes(rows)
+    and nodes.sum(node => node.files) == listed_files(rows)
+    and nodes.all(node => node.is_complete) == is_all_read(rows)
 }

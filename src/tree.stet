@@ -65,7 +65,7 @@ pub fn Node.holding(name: Str, kind: Kind, take children: List<Frozen<Node>>) ->
   proved require kind is not :file
   claim fails == (total_bytes(old children) > Int.max_value())
   claim if succeeds {
-    result.kind == kind and is_permutation(result.children, old children)
+    result.name == name and result.kind == kind and is_permutation(result.children, old children)
   }
 
   claim if succeeds { result.bytes == total_bytes(old children) }
