@@ -25,6 +25,7 @@ Options is cli.Cli {
 
 // Nothing is written but the listing that the user asks for.
 claim never uses files except [files.read, save_listing]
+claim never uses save_listing except [run]
 
 type Failure { message: LogLine }
 
@@ -66,6 +67,10 @@ fn scan_folder(path: Path) -> Listing {
 }
 
 fn save_listing(scanned: Listing, file: Path) {
+  claim never uses files except [io.save]
+  claim before io.save(path, _) { path == file }
+  claim if succeeds { io.save returned _ }
+
   io.save(file, scanned.encode()) catch e { fail Failure { message: "can't save {e}" } }
 }
 
@@ -113,6 +118,17 @@ fn load(path: Path, since: Path?) -> App {
 }
 
 fn run(options: Options) -> u8 {
+  // It only saves with --save, and then to that file, once, and what a finished scan found.
+  claim before save_listing(scanned, file) {
+    options.save is some(asked)
+      and file == asked.path()
+      and last scan_folder returned found
+      and identical(found, scanned)
+  }
+
+  claim save_listing.calls.size <= 1
+  claim if succeeds and options.save is not none { save_listing returned _ }
+
   if options.save is some(file) {
     scan_and_save(options.path.path(), file.path())
     return 0

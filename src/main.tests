@@ -1,8 +1,8 @@
 // These tests run the real main on a simulated machine.
 import extra/tui
 import server/scenarios {
-  CommandResult, HostProcess, becomes_true, main_host, read_file, run_command, start_command,
-  write_file,
+  CommandResult, HostProcess, becomes_true, check_all_or_nothing, main_host, read_file, run_command,
+  start_command, write_file,
 }
 import ./samples { listing_of }
 
@@ -58,6 +58,65 @@ test "the last listing survives a failed scan and a full disk" with scenarios {
     full = run_command("drive --save a.json")
     expect full.exit_code == 1 and full.stderr.contains("can't save")
     expect read_file("a.json") == "kept"
+  })
+}
+
+test "--save replaces the last listing whole or not at all, whenever it's stopped" with scenarios {
+  scenarios.run(main, autostart: false, () => {
+    write_drive()
+    write_file("a.json", listing_of("old=1").encode())
+
+    // A failed read rightly gives another listing, with an unknown item. The next test has those.
+    check_all_or_nothing("drive --save a.json", except: [:error])
+  })
+}
+
+const most_disk_calls = 60
+
+test "whichever disk call fails, a whole listing is left, and --save says which" with scenarios {
+  calls_before = each(0..=most_disk_calls)
+  scenarios.run(main, autostart: false, () => {
+    write_drive()
+    earlier = listing_of("old=1")
+    everything = listing_of("docs/report.txt=3000 video/clip.mp4=6000").rows
+    write_file("a.json", earlier.encode())
+    main_host().edit_disk(disk => { disk.failing_calls = [calls_before] })
+    result = run_command("drive --save a.json")
+    main_host().edit_disk(disk => {
+      // The last case lets every call through, so none is left untried.
+      expect calls_before < most_disk_calls or not disk.failing_calls.is_empty()
+      disk.failing_calls = []
+    })
+
+    rows = saved_rows("a.json")
+    if result.stderr.starts_with("treemap: can't scan") {
+      expect result.exit_code == 1 and rows == earlier.rows
+    } else if result.stderr.starts_with("treemap: can't save") {
+      // If it's the sync after the rename that fails, the new one is already in place.
+      expect result.exit_code == 1 and (rows == earlier.rows or rows == everything)
+    } else if rows == everything {
+      expect result == CommandResult {}
+    } else {
+      expect result == CommandResult { stderr: "treemap: couldn't read 1 item, saved as unknown\n" }
+      expect rows.count(row => row.found is :unreadable) == 1
+    }
+  })
+}
+
+fn changes_tried() -> Int {
+  var count = 0
+  main_host().edit_disk(disk => { count = disk.changes_tried })
+  count
+}
+
+test "looking at a folder and a listing tries no change to the disk" with scenarios {
+  scenarios.run(main, autostart: false, () => {
+    write_drive()
+    expect run_command("drive --save a.json") == CommandResult {}
+    before = changes_tried()
+    process = start_and_wait("drive --since a.json", "quit")
+    process.type_text("\r\r\x7f\x1b[Ctgq")
+    expect process.wait_for_exit(1s) == 0 and before > 0 and changes_tried() == before
   })
 }
 
