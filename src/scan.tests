@@ -1,6 +1,8 @@
 import file_details
+import random
 import system { FakeDisk }
-import ./samples { listing_of }
+import ./growth
+import ./samples { all_nodes, listing_of, random_sketch }
 
 with Fs, Disk, FileInfo, FileControl = FakeDisk.new()
 
@@ -58,4 +60,37 @@ test "whichever call fails, a total that's too low is never passed off as comple
   Fs.failing_calls = [each(0..40)]
   top = scan("top", _ => {}) catch _ { return }
   expect top.to_tree().bytes == 12 or not top.to_tree().is_complete
+}
+
+test "whichever call fails, nothing looks as if it has shrunk or grown" {
+  write_files(["a/b/x", "a/y", "c/z", "d"])
+  whole = scan("top", _ => {}).to_tree()
+  calls_before = each(0..=60)
+  Fs.failing_calls = [calls_before]
+  scanned = scan("top", _ => {}) catch _ { return }
+
+  // The last case lets every call through, so none is left untried.
+  expect calls_before < 60 or not Fs.failing_calls.is_empty()
+  for top in [growth.compare(scanned.to_tree(), whole), growth.compare(whole, scanned.to_tree())] {
+    expect all_nodes(top).all(node => node.growth?.bytes == 0)
+  }
+}
+
+test "a scan of any tree lists all that can be read, and marks the rest" (seed: u64) {
+  var rng = random.new(seed), expected = List<Row>(), folders: List<Text> = ["top"]
+  io.make_folders("top")
+  for row in listing_of(random_sketch(edit rng, 4)).rows {
+    if row.depth > folders.size { continue }  // It's in a folder that will be refused.
+    folders.truncate(row.depth)
+    path = "{folders.join("/")}/{row.name}"
+    expected.push(row)
+    if row.found is :file(bytes) {
+      Fs.write_file(path, "x".repeat(bytes))
+    } else {
+      Fs.folders[path] = true
+      if row.found is :folder { folders.push(row.name) } else { Fs.denied.push(path) }
+    }
+  }
+
+  expect rows() == expected
 }
