@@ -22,53 +22,37 @@ pub proof fn arrows_reach(parts: [Rect], whole: Rect, part: Rect) {
       and (leads(parts, nearer, :right, part) or leads(parts, nearer, :down, part))
   }
 
+  (x, y) = (part.x, part.y)
   lies_within(parts, whole, part)
-  if part.x > whole.x {
-    left = parts[part_at(parts, whole, part.x - 1, part.y)]
-    lies_within(parts, whole, left)
-    covered_once(parts, left, part, part.x, part.y)
-    prove left.x + left.width == part.x
-    prove leads(parts, part, :left, left)
-    if left.y == part.y {
-      prove parts[part_at(parts, whole, part.x, part.y)] == part by {
-        covered_once(parts, parts[part_at(parts, whole, part.x, part.y)], part, part.x, part.y)
-      }
-
+  covered_once(parts, part_at(parts, whole, x, y), part, x, y)
+  if x > whole.x {
+    left = part_at(parts, whole, x - 1, y)
+    if left.y == y {
+      // The part on the left starts in the same row, so its right arrow comes back here.
       prove leads(parts, left, :right, part)
       return
     }
 
-    // The part on the left starts higher up, so the one above has to start in the same column.
-    covered_once(
-      parts,
-      left,
-      parts[part_at(parts, whole, part.x, part.y - 1)],
-      part.x - 1,
-      part.y - 1,
-    )
+    // It starts higher up, so it has the cell diagonally above, and the part above can't.
+    covered_once(parts, left, part_at(parts, whole, x, y - 1), x - 1, y - 1)
   }
 
-  above = parts[part_at(parts, whole, part.x, part.y - 1)]
-  lies_within(parts, whole, above)
-  covered_once(parts, above, part, part.x, part.y)
-  prove above.x == part.x and above.y + above.height == part.y
-  covered_once(parts, parts[part_at(parts, whole, part.x, part.y)], part, part.x, part.y)
-  prove leads(parts, part, :up, above)
-  prove leads(parts, above, :down, part)
+  above = part_at(parts, whole, x, y - 1)
+
+  // The part above starts in the same column, so up leads there and down comes back.
+  prove leads(parts, part, :up, above) and leads(parts, above, :down, part)
 }
 
-spec fn part_at(parts: [Rect], whole: Rect, x: Int, y: Int) -> Int {
-  require fill(parts, whole) and covers(whole, x, y) and 0 <= x <= 1 << 60 and 0 <= y <= 1 << 60
-  claim 0 <= result < parts.size and covers(parts[result], x, y)
+spec fn part_at(parts: [Rect], whole: Rect, x: Int, y: Int) -> Rect {
+  require fill(parts, whole) and covers(whole, x, y)
+  claim parts.has(result) and covers(result, x, y)
 
-  parts.find_where(part => covers(part, x, y)) else 0
+  parts[parts.find_where(part => covers(part, x, y)) else 0]
 }
 
 proof fn lies_within(parts: [Rect], whole: Rect, part: Rect) {
   require fill(parts, whole) and parts.has(part) and part.width > 0 and part.height > 0
   claim covers(whole, part.x, part.y)
-
-  prove parts.count(each => covers(each, part.x, part.y)) > 0
 }
 
 proof fn covered_once(parts: [Rect], a: Rect, b: Rect, x: Int, y: Int) {
