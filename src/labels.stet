@@ -38,9 +38,14 @@ pub fn path_of(trail: [Frozen<Node>], columns: Size) -> Text {
   path
 }
 
+// This scan or the older one couldn't read all of it.
+spec fn is_in_doubt(node: Node) -> Bool {
+  not node.is_complete or (node.growth is some(change) and not change.is_exact)
+}
+
 fn mark_of(node: Node) -> Text {
-  // Whatever holds something unreadable is marked unknown, and never as having shrunk.
-  claim if not node.is_complete { result == "?" or result == "?▲" }
+  // What's in doubt is marked unknown, and never as having shrunk.
+  claim if is_in_doubt(node) { result == "?" or result == "?▲" }
 
   doubt = if node.growth?.is_exact else node.is_complete { "" } else { "?" }
   match growth.trend(node) {
@@ -68,11 +73,11 @@ pub fn title(node: Node, columns: Size) -> Text {
 
 // The figures to show beside a title, the most important first.
 pub fn figures(node: Node) -> List<Text> {
-  // A size that may be too low says so, and has no drop beside it.
-  claim if not node.is_complete {
-    result.size >= 1
-      and (result[0] == "unknown" or result[0].starts_with("≥"))
-      and every figure in result[1..] { figure.starts_with("+") }
+  // A size that may be too low says so, and what's in doubt has no drop beside its size.
+  claim result.size >= 1
+  claim if not node.is_complete { result[0] == "unknown" or result[0].starts_with("≥") }
+  claim if is_in_doubt(node) {
+    every figure in result[1..] { figure.starts_with("+") }
   }
 
   size = if node.is_complete {
@@ -101,8 +106,8 @@ pub fn details(node: Node) -> Text {
 
 // Says how the node has changed since the older scan, which was made at `since`.
 pub fn change_text(node: Node, since: Moment) -> Text {
-  // Whatever holds something unreadable is never said to have shrunk, or stayed the same.
-  claim if not node.is_complete and node.growth is not none {
+  // What's in doubt is never said to have shrunk, or stayed the same.
+  claim if is_in_doubt(node) and node.growth is not none {
     result.starts_with("Grew by ") or result.starts_with("Change ")
   }
 

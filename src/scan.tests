@@ -48,6 +48,17 @@ test "names that aren't UTF-8 stay apart" {
   expect Listing.decode(scan("top", _ => {}).encode()).to_tree().files == 2
 }
 
+test "a file that's removed during the scan is left out, and one that becomes a folder is unknown" {
+  write_files(["a", "removed", "replaced"])
+  scanned = scan("top", count => if count == 1 and Fs.files.has("top/removed") {
+    io.remove("top/removed")
+    io.remove("top/replaced")
+    write_files(["replaced/x"])
+  })
+
+  expect scanned.rows == listing_of("a=3 replaced?").rows
+}
+
 test "a scan fails if the folder itself can't be read" {
   write_files(["a"])
   expect scan("missing", _ => {}) fails io.Error { reason: :missing, .. }

@@ -148,6 +148,14 @@ test "growth beside an unreadable folder is shown as partial" {
   expect text.contains("?▲a/ ≥25 B +20 B?") and text.contains("in what both scans could read")
 }
 
+test "the header is about the folder on the map, and the lines below about the selection" {
+  app = comparing("a/lost/x=50 a/y=5 b=900", "a/lost? a/y=25 b=800")
+  lines = render(app, "t" + right + "\r" + right + down, (80, 24)).text().lines()
+  expect lines[0].words().list() == ["/drive/a/", "≥25", "B", "+20", "B?"]
+  expect lines[21] == "lost/  size unknown: it couldn't be read"
+  expect lines[22] == "Change since 1970-01-01 01:30 UTC unknown: a scan couldn't read all of it"
+}
+
 test "a listing that's newer, or of another folder, gets a warning" {
   now = Snapshot { top: tree_of("a/x=1"), scanned: Moment.epoch() }
   newer = Snapshot { ..now, scanned: Moment.epoch() + 1s }
