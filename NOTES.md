@@ -11,6 +11,8 @@
   also needs more than half the growth of each folder around it. If several branches qualify, the
   jump follows the one that grew most. If the total didn't grow, it stays at the top and says so.
   A rename looks like a removal and an addition, so the new name can get the blame.
+- **How much damage must a listing's reader notice?** A listing has no checksum. One that's cut short
+  or doesn't describe a tree is refused, but a changed digit or name makes another valid listing.
 
 ## What must always hold
 1. The rectangles fill their parent. No cell is covered twice, left out or outside it.
@@ -30,6 +32,8 @@
   isn't entered. If PATH itself can't be read, or holds over 9.2 EB, that's an error.
 - What the older scan couldn't read is unknown too, and doesn't count as growth.
 - What was removed isn't drawn, but counts against its folder's growth.
+- If a file takes a folder's place, or a folder a file's, one was removed and the other is new.
+- A folder's contents are drawn inside its border if there are at least 10 by 3 cells there.
 - An item whose share is under 16 cells is too small to draw. If there's only one, it's drawn anyway.
 - Small items that couldn't all be read get their own rectangles, up to an eighth of the space. Any
   more are gathered, and that block is marked.

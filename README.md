@@ -45,22 +45,44 @@ something to compare with.
 
 Without `--since`, colors only tell the outer rectangles apart, and violet is what couldn't be read.
 
-## What's proved
-- The rectangles fill the map, and nested ones fill the inside of their parent's border. No cell is
-  covered twice, left out or outside.
-- A tree's total is the sum of the listing's files, and each folder's is the sum of its contents.
-  The rectangles in the map or in a folder add up to it exactly, gathered blocks included.
-- Anything that holds an unreadable folder is classed as neither shrunk nor unchanged. Where both
-  scans read all of an item, its growth is the difference in its size. Otherwise that isn't exact.
-- If the total grew, the search for the jump finds a folder that has more than half of the growth,
-  with no such folder anywhere below it. NOTES.md says how that's measured when other things shrank.
-- The only code that can change a file is the one function that saves a listing.
+## What's proved, and where each proof stops
+- **The rectangles** fill the map, and a folder with room has its contents fill the inside of its
+  border. No cell is covered twice, left out or outside. Each rectangle, at any depth, is drawn on
+  a frame of its size at its corner. What's put in those frames, and their order, is only tested.
+- **The totals.** A tree has the bytes and the number of the listing's files, and each folder's are
+  the sum of its contents. The rectangles in the map or in a folder add up to its bytes exactly,
+  and each of its items is in just one of them, as itself or gathered. Printing the numbers is only
+  tested.
+- **The growth** of every item, at any depth, is measured against the same path in the older scan.
+  If both scans read all of it, that's the difference in size. Otherwise it isn't exact, and is
+  what's known to have come less what's known to have gone. A gathered block has its items' sum.
+- **Unknown isn't shrunk.** If either scan couldn't read all of an item, its mark starts with `?`,
+  no drop is given beside its size or in the line about its change, and its color isn't the blue.
+  It's the violet unless it was seen to grow. A size that may be too low says so. Lightening those
+  colors, cutting labels to fit and putting them on the screen are only tested.
+- **The jump,** at the start and on each later one, goes to a folder with more than half the growth
+  of each folder around it, the top included, and with no such folder below it. If several branches
+  have one, it follows one that grew most. If the total didn't grow, it goes to the top. What's
+  selected there, and the line that explains it, are only tested.
+- **The arrows'** steps lead from any rectangle of a map to any other, and on a map of 32 cells or
+  more, a gathered block opens into at least two. No move, zoom or resize changes the tree. That
+  the keys and the selection follow those steps, and so reach every file, is only tested.
+- **A listing** reads back as it was saved, and each row is in the tree at its own path, with its
+  size or marked unreadable. Rows are refused if one is in no folder, a folder has a name twice or
+  the total is over 9.2 EB, and never otherwise. Refusing text that isn't a listing is only tested.
+- **Nothing is written** without `--save`. With it, there's at most one save, to that file, after a
+  finished scan. That the file then holds that scan's listing, or else the last one whole, is only
+  tested, with kills, power cuts and a failure of each disk call.
 
-## What's only tested
-- That areas are close to sizes and shapes are close to square.
-- The scan, including noticing what can't be read, and saving, loading and refusing listings.
-- Matching the two scans' paths, and the amount of growth in a folder that was only partly read.
-- The drawing, labels and colors, and the keys, including that they reach every file.
+## What else is only tested
+- That areas are close to sizes and shapes are close to square, and which items are gathered.
+- The scan, including noticing what can't be read. Denied folders and failed calls are on a fake
+  disk.
+- The command line, including which listing is taken as the older, and the exit codes.
 
-Overflow and indexes are checked as it runs. Two listings of a million files each open in about a
-second, in about 600 MB of memory.
+## What's checked as it runs
+Overflow and indexes are checked as it runs, and the proofs are about the calls that return. The
+runtime also denies any file but PATH and those named by `--since` and `--save`, and lets only the
+last be changed.
+
+Two listings of a million files each open in about a second, in under 600 MB of memory.
