@@ -11,8 +11,8 @@
   also needs more than half the growth of each folder around it. If several branches qualify, the
   jump follows the one that grew most. If the total didn't grow, it stays at the top and says so.
   A rename looks like a removal and an addition, so the new name can get the blame.
-- **How much damage must a listing's reader notice?** A listing has no checksum. One that's cut short
-  or doesn't describe a tree is refused, but a changed digit or name makes another valid listing.
+- **How much damage must a listing's reader notice?** A listing has no checksum. One that's cut
+  short or isn't a tree is refused, but a changed digit or name makes another valid listing.
 
 ## What must always hold
 1. The rectangles fill their parent. No cell is covered twice, left out or outside it.
