@@ -1,4 +1,5 @@
 // These tests run the real main on a simulated machine.
+import system { FakeDisk }
 import extra/tui
 import server/scenarios {
   CommandResult, HostProcess, becomes_true, check_all_or_nothing, main_host, read_file, run_command,
@@ -59,6 +60,16 @@ test "the last listing survives a failed scan and a full disk" with scenarios {
     expect full.exit_code == 1 and full.stderr.contains("can't save")
     expect read_file("a.json") == "kept"
   })
+}
+
+// A few sparse files can add up to this much.
+test "the last listing survives a scan that's too large to be opened again"
+    with Fs, Disk, FileInfo, FileControl = FakeDisk.new() {
+  Fs.write_file("a.json", "kept")
+  expect save_listing(listing_of("a={Int.max_value()} b=1"), "a.json") fails Failure { .. }
+  expect io.read_text("a.json") == "kept"
+  save_listing(listing_of("a={Int.max_value()} b=0"), "a.json")
+  expect snapshot_of(read_listing("a.json")).top.bytes == Int.max_value()
 }
 
 test "--save replaces the last listing whole or not at all, whenever it's stopped" with scenarios {
