@@ -51,7 +51,7 @@ spec fn is_repeat(rows: [Row], at: Int) -> Bool {
   }
 }
 
-spec fn is_sound(rows: [Row]) -> Bool {
+pub spec fn is_sound(rows: [Row]) -> Bool {
   every at in 0..rows.size { has_a_folder(rows, at) and not is_repeat(rows, at) }
     and listed_bytes(rows) <= Int.max_value()
 }

@@ -71,6 +71,11 @@ fn save_listing(scanned: Listing, file: Path) {
   claim before io.save(path, _) { path == file }
   claim if succeeds { io.save returned _ }
 
+  // What's written is this listing, and it can be opened again.
+  claim before io.save(_, contents) {
+    contents == scanned.encode().bytes and listing.is_sound(scanned.rows)
+  }
+
   io.save(file, scanned.encode()) catch e { fail Failure { message: "can't save {e}" } }
 }
 
