@@ -76,6 +76,7 @@ fn save_listing(scanned: Listing, file: Path) {
     contents == scanned.encode().bytes and listing.is_sound(scanned.rows)
   }
 
+  _ = snapshot_of(scanned)
   io.save(file, scanned.encode()) catch e { fail Failure { message: "can't save {e}" } }
 }
 
@@ -101,6 +102,8 @@ fn open(path: Path) -> Listing {
 }
 
 fn snapshot_of(opened: Listing) -> Snapshot {
+  claim succeeds == listing.is_sound(opened.rows)
+
   top = opened.to_tree() catch e {
     problem: LogLine = match e {
       listing.Damage(:outside_any_folder(name)) => "is damaged: {name} is in no folder"
