@@ -36,3 +36,20 @@ test "nothing looks blue unless both scans read it and it's smaller" (seed: u64)
     }
   }
 }
+
+// Returns the style that a terminal with fewer colors is sent for a node's border.
+fn border_on(support: colors.ColorSupport, node: Node, family: Size, level: Size) -> tui.Style {
+  style = tui.Style {
+    color: border(node, family, level),
+    background: background(node, family, level),
+  }
+
+  var pane = tui.Pane.new(2, 1, 0)
+  _ = pane.push(tui.format_runs([tui.Run { text: "│", style }], support))
+  pane.row(0)[0].style
+}
+
+test "a folder's border can be seen on a terminal with 16 colors" {
+  shown = border_on(:ansi16, samples.tree_of("a=1"), 0, 0)
+  expect shown.color != shown.background
+}
