@@ -37,19 +37,33 @@ test "nothing looks blue unless both scans read it and it's smaller" (seed: u64)
   }
 }
 
-// Returns the style that a terminal with fewer colors is sent for a node's border.
-fn border_on(support: colors.ColorSupport, node: Node, family: Size, level: Size) -> tui.Style {
-  style = tui.Style {
-    color: border(node, family, level),
-    background: background(node, family, level),
-  }
-
+// Returns whether the two are still different colors once they've been sent to this terminal.
+fn shows_up(line: Color, fill: Color, support: colors.ColorSupport) -> Bool {
   var pane = tui.Pane.new(2, 1, 0)
-  _ = pane.push(tui.format_runs([tui.Run { text: "│", style }], support))
-  pane.row(0)[0].style
+  run = tui.Run { text: "│", style: tui.Style { color: line, background: fill } }
+  _ = pane.push(tui.format_runs([run], support))
+  shown = pane.row(0)[0].style
+  shown.color != shown.background
 }
 
 test "a folder's border can be seen on a terminal with 16 colors" {
-  shown = border_on(:ansi16, samples.tree_of("a=1"), 0, 0)
-  expect shown.color != shown.background
+  folder = samples.tree_of("a=1")
+  expect shows_up(border(folder, 0, 0), background(folder, 0, 0), :ansi16)
+}
+
+test "every block's border and label can be seen, however few colors the terminal has" {
+  support: colors.ColorSupport = each(:ansi16, :ansi256, :true_color)
+  before = "same=5 shrank=9 lost/x=1 " + List.filled_by(100, at => "f{at}={at}").join(" ")
+  now = "same=5 shrank=1 lost? {samples.many_files(100, 100)}"
+  for top in [samples.tree_of(now), compared(before, now)] {
+    for node in all_nodes(top) + [Node.gathering(top.children)] {
+      for family in 0..hues.size {
+        for level in 0..6 {
+          fill = background(node, family, level)
+          expect shows_up(border(node, family, level), fill, support)
+          expect shows_up(ink, fill, support)
+        }
+      }
+    }
+  }
 }
