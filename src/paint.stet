@@ -40,7 +40,7 @@ fn paint_box(edit screen: Frame, block: Block, family: Size, level: Size, is_sel
 
   node = block.node.value
   background = palette.background(node, family, level)
-  faint = Style { color: palette.border(node, family, level), background }
+  faint = Style { color: palette.border, background }
   bright = Style { color: palette.ink, background }
 
   var frame = Frame.new((block.rect.width, block.rect.height))

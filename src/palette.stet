@@ -24,18 +24,13 @@ const violet: Rgb = (110, 25, 160)
 
 pub const ink: Color = :rgb(255, 255, 255)
 
+// With only 16 colors, a lighter tint of a background would come out the same as that background.
+pub const border: Color = :rgb(170, 170, 170)
+
 // `family` is the position of the outermost block around the node, and `level` is how many blocks
 // are around it.
 pub fn background(node: Node, family: Size, level: Size) -> Color {
-  color(shade(node, family, level))
-}
-
-pub fn border(node: Node, family: Size, level: Size) -> Color {
-  color(blend(shade(node, family, level), white, 0.4))
-}
-
-fn shade(node: Node, family: Size, level: Size) -> Rgb {
-  blend(tint(node, family), white, 0.04 * F64(min(level, 4)))
+  color(blend(tint(node, family), white, 0.04 * F64(min(level, 4))))
 }
 
 fn tint(node: Node, family: Size) -> Rgb {

@@ -32,7 +32,6 @@ test "nothing looks blue unless both scans read it and it's smaller" (seed: u64)
       node.is_complete and node.growth is some(change) and change.is_exact and change.bytes < 0
     for level in 0..6 {
       expect looks_blue(background(node, level, level)) == has_shrunk
-      expect looks_blue(border(node, level, level)) == has_shrunk
     }
   }
 }
@@ -47,8 +46,7 @@ fn shows_up(line: Color, fill: Color, support: colors.ColorSupport) -> Bool {
 }
 
 test "a folder's border can be seen on a terminal with 16 colors" {
-  folder = samples.tree_of("a=1")
-  expect shows_up(border(folder, 0, 0), background(folder, 0, 0), :ansi16)
+  expect shows_up(border, background(samples.tree_of("a=1"), 0, 0), :ansi16)
 }
 
 test "every block's border and label can be seen, however few colors the terminal has" {
@@ -60,8 +58,7 @@ test "every block's border and label can be seen, however few colors the termina
       for family in 0..hues.size {
         for level in 0..6 {
           fill = background(node, family, level)
-          expect shows_up(border(node, family, level), fill, support)
-          expect shows_up(ink, fill, support)
+          expect shows_up(border, fill, support) and shows_up(ink, fill, support)
         }
       }
     }
