@@ -142,6 +142,15 @@ test "q quits, and Ctrl-C isn't a success" with scenarios {
   })
 }
 
+test "a key that comes straight after Esc isn't lost" with scenarios {
+  scenarios.run(main, autostart: false, () => {
+    write_drive()
+    process = start_and_wait("drive", "quit")
+    process.type_text("\x1bq")
+    expect process.wait_for_exit(1s) == 0
+  })
+}
+
 test "the terminal is put back after SIGTERM" with scenarios {
   scenarios.run(main, autostart: false, () => {
     write_drive()
