@@ -1,5 +1,6 @@
 // These tests run the real main on a simulated machine.
 import system { FakeDisk }
+import tasks
 import extra/tui
 import server/scenarios {
   CommandResult, HostProcess, becomes_true, check_all_or_nothing, main_host, read_file, run_command,
@@ -148,6 +149,33 @@ test "a key that comes straight after Esc isn't lost" with scenarios {
     process = start_and_wait("drive", "quit")
     process.type_text("\x1bq")
     expect process.wait_for_exit(1s) == 0
+  })
+}
+
+// The arrows, Enter, Esc, Backspace, t and g.
+const keys = ["\x1b[A", "\x1b[B", "\x1b[C", "\x1b[D", "\r", "\x1b", "\x7f", "t", "g"]
+
+// Starts in docs/, and types each burst after a pause.
+fn screen_after(bursts: [Str]) -> Text {
+  process = start_and_wait("new.json --since old.json", "quit")
+  for burst in bursts {
+    process.type_text(burst)
+    _ = tasks.sleep(1s)
+  }
+
+  screen(process)
+}
+
+test "two keys do the same whether they come together or apart" with scenarios {
+  first = keys[each(0..keys.size)]
+  second = keys[each(0..keys.size)]
+  scenarios.run(main, autostart: false, () => {
+    write_file("old.json", listing_of("x=50 y=40 z=30").encode())
+    write_file(
+      "new.json",
+      listing_of("home/docs/a=30 home/docs/b=20 home/c=9 x=50 y=40 z=30").encode(),
+    )
+    expect screen_after([first + second]) == screen_after([first, second])
   })
 }
 
