@@ -7,7 +7,7 @@ fn app_for(sketch: Str) -> App { App.new(tree_of(sketch)) }
 
 fn render(take app: App, keys: Str = "", size: (Int, Int) = (48, 13)) -> tui.Frame {
   var session = ui.Session.new(size)
-  session.send_keys(keys)
+  session.send_keys(keys, uses_alt: false)
   session.render((edit provider) => with ui.View = edit provider { show(edit app) })
 }
 
