@@ -179,6 +179,18 @@ test "two keys do the same whether they come together or apart" with scenarios {
   })
 }
 
+test "after the terminal is made wider, the header has the whole path" with scenarios {
+  scenarios.run(main, autostart: false, () => {
+    write_file("a.json", listing_of("the_first_long_name/the_second_long_name/third/a=1").encode())
+    process = start_and_wait("a.json", "quit")
+    process.resize(40, 24)
+    process.type_text("\r\r\r")
+    expect becomes_true(1s, () => screen(process).starts_with("…/the_second_long_name/third/"))
+    process.resize(80, 24)
+    expect becomes_true(1s, () => screen(process).starts_with("/drive/the_first_long_name/"))
+  })
+}
+
 test "the terminal is put back after SIGTERM" with scenarios {
   scenarios.run(main, autostart: false, () => {
     write_drive()
