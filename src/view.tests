@@ -94,6 +94,22 @@ test "a long path keeps its end" {
     == "…/the_second_long_name/third/ | a  1 byte"
 }
 
+test "the screen doesn't depend on the size that the terminal had before" (
+  earlier: (u8, u8),
+  columns: u8,
+  rows: u8,
+) {
+  keys = each("", "\r\r\r")
+  size = (Int(columns % 100), 4 + Int(rows % 30))
+  var app = app_for("the_first_long_name/the_second_long_name/third/a=1 b=1")
+  var session = ui.Session.new((1 + Int(earlier.0 % 100), 4 + Int(earlier.1 % 30)))
+  session.send_keys(keys)
+  _ = session.render((edit provider) => with ui.View = edit provider { show(edit app) })
+  session.resize(size)
+  resized = session.render((edit provider) => with ui.View = edit provider { show(edit app) })
+  expect resized.text() == render(app, size: size).text()
+}
+
 fn comparing(before: Str, now: Str) -> App {
   App.comparing(
     Snapshot { top: tree_of(now), scanned: Moment.epoch() + 48h },
