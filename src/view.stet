@@ -32,11 +32,9 @@ fn handle_keys(edit app: App) {
 }
 
 fn header(app: App) {
-  totals = labels.figures(app.current().value).join("  ")
-  room = max(app.area.width - tui.display_width(totals) - 2, 0)
   ui.row(gap: 2, style: Style { bold: true }, () => {
-    ui.label(labels.path_of(app.trail, room), width: :fill)
-    ui.label(totals)
+    ui.with_size(height: :fixed(1), (columns, _) => ui.label(labels.path_of(app.trail, columns)))
+    ui.label(labels.figures(app.current().value).join("  "))
   })
 }
 
