@@ -82,3 +82,16 @@ test "each cell shows the innermost block that covers it" (seed: u64) {
   top = tree_of(random_sketch(edit rng, 5))
   _ = expect_cells_match(top, 1 + rng.below(90), 1 + rng.below(26), rng.below(3))
 }
+
+// Returns what a block of 12 rows shows in each of them.
+fn sliver(name: Str, width: Size) -> List<Text> {
+  var frame = Frame.new((width, 12))
+  blocks = tiles.nest(Frozen.of(Node.file(name, 1)), Rect { x: 0, y: 0, width, height: 12 })
+  paint_map(edit frame, blocks, none)
+  frame.runs().map(row => row.map(run => copy run.text).join(""))
+}
+
+test "a name down a sliver keeps its accents, and leaves no holes" {
+  expect sliver("re\u{301}sume\u{301}", 1).join("") == "re\u{301}sume\u{301}┊┊┊┊┊┊"
+  expect sliver("a漢字", 1).join("") == "a…┊┊┊┊┊┊┊┊┊┊"
+}
