@@ -1,5 +1,6 @@
 // These tests hold the cells that are drawn to the rectangles that are proved.
 import random
+import unicode
 import ./rect { Rect }
 import ./samples { many_files, random_sketch, tree_of }
 import ./tree { Node }
@@ -94,4 +95,22 @@ fn sliver(name: Str, width: Size) -> List<Text> {
 test "a name down a sliver keeps its accents, and leaves no holes" {
   expect sliver("re\u{301}sume\u{301}", 1).join("") == "re\u{301}sume\u{301}┊┊┊┊┊┊"
   expect sliver("a漢字", 1).join("") == "a…┊┊┊┊┊┊┊┊┊┊"
+}
+
+// Some of these are several code points, and some are two cells wide.
+const letters = ["a", "é", "e\u{301}", "ที่", "漢", "👩\u{200d}💻", "🇳🇴"]
+
+test "a sliver spells its name, or the start of it and an ellipsis" (picks: List<u8>) {
+  width = each(1..=4)
+  name = picks.map(pick => letters[pick % letters.size]).join("")
+  rows = sliver(name, width)
+  expect rows.all(row => tui.display_width(row) == width)
+  written = rows.map(row => row.char_list().filter(char => not "┌─┐│└┘┊ ".char_list().has(char)))
+  label = written.flat_map(row => row.map(char => "{char}")).join("")
+  start = label.trim_suffix("…")
+  expect start == unicode.first_graphemes(name, unicode.grapheme_count(start))
+  expect (start == name) == (start == label)
+
+  // It's only cut if it's too long, or has a letter that's too wide.
+  if tui.display_width(name) <= 12 and width > 1 { expect label == name }
 }
