@@ -1,4 +1,5 @@
 // Draws blocks as labeled boxes.
+import unicode
 import extra/tui { Frame, Style }
 import ./labels
 import ./palette
@@ -79,12 +80,7 @@ fn draw_edge(edit frame: Frame, row: Int, pieces: [Str; 3], style: Style) {
 fn draw_label(edit frame: Frame, block: Block, style: Style) {
   node = block.node.value
   if frame.columns < 5 and frame.rows > frame.columns {
-    // A tall sliver is labeled from top to bottom.
-    for row, char in labels.title(node, frame.rows).char_list() {
-      frame.put((frame.columns - 1) / 2, row, "{char}", style)
-    }
-
-    return
+    return draw_downward(edit frame, labels.title(node, frame.rows), style)
   }
 
   // In the narrowest blocks, the title covers the corners.
@@ -105,6 +101,18 @@ fn draw_label(edit frame: Frame, block: Block, style: Style) {
   }
 
   frame.put(margin, 0, title, style)
+}
+
+// Labels a tall sliver from top to bottom, as far as its letters fit across it.
+fn draw_downward(edit frame: Frame, title: Str, style: Style) {
+  column = (frame.columns - 1) / 2
+  for row, letter in unicode.graphemes(title).filter(letter => tui.display_width(letter) > 0) {
+    if column + tui.display_width(letter) > frame.columns {
+      return frame.put(column, row, "…", style)
+    }
+
+    frame.put(column, row, letter, style)
+  }
 }
 
 // Centers the figures below the title.
