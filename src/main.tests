@@ -208,6 +208,16 @@ test "it says so if there's no terminal" with scenarios {
   })
 }
 
+const needs_terminal = "can't use the terminal: the map needs one, though --save doesn't"
+
+test "it says so too if its input is a pipe" with scenarios {
+  scenarios.run(main, autostart: false, () => {
+    write_drive()
+    process = start_command("drive", piped_input: "".bytes, has_terminal: true)
+    expect process.wait_for_exit(1s) == 1 and process.terminal_output().contains(needs_terminal)
+  })
+}
+
 test "a saved listing shows the same map as its folder" with scenarios {
   scenarios.run(main, autostart: false, () => {
     write_drive()
