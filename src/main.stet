@@ -137,6 +137,11 @@ fn run(options: Options) -> u8 {
   claim save_listing.calls.size <= 1
   claim if succeeds and options.save is not none { save_listing returned _ }
 
+  // Nobody waits for a scan whose map can't be shown, or can't be given keys.
+  claim before load(_, _) {
+    Terminal.is_terminal(:input) returned true and Terminal.is_terminal(:output) returned true
+  }
+
   if options.save is some(file) {
     scan_and_save(options.path.path(), file.path())
     return 0
