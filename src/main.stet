@@ -147,8 +147,7 @@ fn run(options: Options) -> u8 {
     return 0
   }
 
-  // This comes before the scan, which may be long.
-  if not Terminal.is_terminal(:output) {
+  if not Terminal.is_terminal(:input) or not Terminal.is_terminal(:output) {
     fail Failure { message: "can't use the terminal: the map needs one, though --save doesn't" }
   }
 
