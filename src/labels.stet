@@ -43,9 +43,15 @@ spec fn is_in_doubt(node: Node) -> Bool {
   not node.is_complete or (node.growth is some(change) and not change.is_exact)
 }
 
+spec fn is_seen_to_grow(node: Node) -> Bool { node.growth is some(change) and change.bytes > 0 }
+
 fn mark_of(node: Node) -> Text {
-  // What's in doubt is marked unknown, and never as having shrunk.
-  claim if is_in_doubt(node) { result == "?" or result == "?▲" }
+  // What's in doubt is marked unknown, and never as having shrunk. Nothing else is.
+  claim if is_in_doubt(node) {
+    result == if is_seen_to_grow(node) { "?▲" } else { "?" }
+  } else {
+    result != "?" and result != "?▲"
+  }
 
   doubt = if node.growth?.is_exact else node.is_complete { "" } else { "?" }
   match growth.trend(node) {
@@ -77,7 +83,7 @@ pub fn figures(node: Node) -> List<Text> {
   claim result.size >= 1
   claim if not node.is_complete { result[0] == "unknown" or result[0].starts_with("≥") }
   claim if is_in_doubt(node) {
-    every figure in result[1..] { figure.starts_with("+") }
+    every figure in result[1..] { is_seen_to_grow(node) and figure.starts_with("+") }
   }
 
   size = if node.is_complete {
@@ -108,7 +114,11 @@ pub fn details(node: Node) -> Text {
 pub fn change_text(node: Node, since: Moment) -> Text {
   // What's in doubt is never said to have shrunk, or stayed the same.
   claim if is_in_doubt(node) and node.growth is not none {
-    result.starts_with("Grew by ") or result.starts_with("Change ")
+    if is_seen_to_grow(node) {
+      result.starts_with("Grew by ")
+    } else {
+      result.starts_with("Change ") and result.ends_with(" unknown: a scan couldn't read all of it")
+    }
   }
 
   change = node.growth else return ""
