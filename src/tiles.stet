@@ -152,6 +152,9 @@ pub fn nest(parent: Frozen<Node>, area: Rect) -> List<Block> {
   claim shows(result, parent, area)
   claim if must_split(parent.value, area.width * area.height) { result.size >= 2 }
 
+  // Any other way to gather items would lose their growth.
+  claim never uses Node.holding except [Node.gathering]
+
   if area.width == 0 or area.height == 0 { return [] }
   if parent.children.is_empty() { return [Block { node: parent, rect: area, contents: [] }] }
   lay_out(parent.value, area).map(tile => {
