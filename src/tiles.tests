@@ -1,3 +1,4 @@
+import random
 import ./samples { many_files, tree_of }
 
 const screen = Rect { x: 0, y: 0, width: 80, height: 20 }
@@ -82,6 +83,30 @@ test "every cell is covered once, and every file is in one tile" (
 
   expect layers.all(count => count == 1)
   expect names.sorted() == top.children.map(child => copy child.name).sorted()
+}
+
+test "in any folder, just the small items are gathered, and the large tiles follow their sizes" {
+  (width, height): (Size, Size) = each((40, 10), (80, 21), (200, 57))
+  area = Rect { x: 0, y: 0, width, height }
+  var rng = random.new(1)
+  for _ in 0..200 {
+    spread = rng.float() * 12.0
+    sizes = List.filled_by(
+      2 + rng.below(300),
+      _ => (rng.float() * spread).exp().to_int_clamped(1, 1 << 20),
+    )
+    top = tree_of(List.filled_by(sizes.size, at => "f{at}={sizes[at]}").join(" "))
+    small = top.children.filter(child => child.bytes * area.cells() < 16 * top.bytes)
+    tiles = lay_out(top, area)
+    gathered = tiles.filter(tile => tile.node.kind is :gathered).map(tile => tile.node.children)
+    if small.size < 2 { expect gathered.is_empty() } else { expect gathered == [small] }
+
+    // Rounding can cost a row or a column, so a tile of less than both may be further off.
+    for tile in tiles {
+      share = F64(tile.node.bytes * area.cells()) / F64(top.bytes)
+      if share >= F64(width + height) { expect 0.8 < F64(tile.rect.cells()) / share < 1.25 }
+    }
+  }
 }
 
 test "folders are nested inside their borders until there's no room" {
