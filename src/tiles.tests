@@ -4,6 +4,8 @@ import ./samples { many_files, tree_of }
 const screen = Rect { x: 0, y: 0, width: 80, height: 20 }
 
 fn summary(parent: Node) -> Text {
+  require not parent.children.is_empty()
+
   lay_out(parent, screen)
     .map(tile => {
       name = if tile.node.kind is :gathered {
@@ -18,8 +20,8 @@ fn summary(parent: Node) -> Text {
 }
 
 fn gathered_block(sketch: Str) -> Node {
-  tiles = lay_out(tree_of(sketch), screen)
-  (tiles.first_where(tile => tile.node.kind is :gathered) else panic("none gathered")).node.value
+  blocks = nest(Frozen.of(tree_of(sketch)), screen)
+  (blocks.first_where(block => block.node.kind is :gathered) else panic("none gathered")).node.value
 }
 
 test "areas follow sizes" {
