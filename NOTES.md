@@ -12,7 +12,11 @@
   jump follows the one that grew most. If the total didn't grow, it stays at the top and says so.
   A rename looks like a removal and an addition, so the new name can get the blame.
 - **How much damage must a listing's reader notice?** A listing has no checksum. One that's cut
-  short or isn't a tree is refused, but a changed digit or name makes another valid listing.
+  short or isn't a tree is refused, but a changed digit or name makes another valid listing, which
+  can show growth that never happened. A checksum would catch that, and refuse hand-edited ones.
+- **May `--save` replace a file that isn't a listing?** It replaces whatever file it's given, even
+  one in the scanned folder. It could refuse any but a listing. Either way, typing `--save` for
+  `--since` loses the older listing, unless replacing one needed a flag.
 
 ## What must always hold
 1. The rectangles fill their parent. No cell is covered twice, left out or outside it.
@@ -23,13 +27,16 @@
 4. The jump lands on the deepest folder that explains most of the growth.
 5. I can get to every file with the arrows and by zooming.
 6. Looking at my files never changes them. Nothing is written but the listing that I ask for.
-7. A saved listing shows what the scan saw, and a damaged one is refused.
+7. A saved listing shows what the scan saw, and can be opened again. One that's cut short or isn't
+   a tree is refused.
 
 ## Other rules
 - A scan follows no link but PATH itself, and counts a link's own length. It enters mounted disks.
   A folder has no size of its own. Units are decimal, and times are in UTC.
-- A file that can't be measured is unknown, as a folder is. So is a folder 10,000 levels down, which
-  isn't entered. If PATH itself can't be read, or holds over 9.2 EB, that's an error.
+- A file that can't be measured is unknown, and is shown as a folder that couldn't be read. So is a
+  folder 10,000 levels down, which isn't entered. If PATH itself can't be read, or holds over
+  9.2 EB, that's an error, and `--save` keeps the last listing.
+- A PATH that's a file is read whole into memory, even if it turns out not to be a listing.
 - What the older scan couldn't read is unknown too, and doesn't count as growth.
 - What was removed isn't drawn, but counts against its folder's growth.
 - If a file takes a folder's place, or a folder a file's, one was removed and the other is new.
@@ -37,11 +44,13 @@
 - An item whose share is under 16 cells is too small to draw. If there's only one, it's drawn anyway.
 - Small items that couldn't all be read get their own rectangles, up to an eighth of the space. Any
   more are gathered, and that block is marked.
-- A rectangle that's drawn though it's too small gets up to 16 cells for its label, so it looks
-  larger than it is. Its figures are still true.
+- A rectangle that's drawn though it's too small gets up to 16 cells for its label, and one beside
+  a much larger one gets a whole row or column. So it looks larger than it is, but its figures are
+  still true.
 - If zooming into a gathered block would leave half of its bytes gathered again, it shows up to
   eight batches, in order of size. A map of under 32 cells has no room for that.
 - The arrows move among the outermost rectangles, to the one level with the selection's top left.
+- The map needs a terminal as both its input and its output. Alt and a key act as Esc and that key.
 - An older listing that's of another path, or is really the newer, is used with a warning.
 - `--save` replaces its file whole or not at all, and succeeds even if some items were unreadable.
 - The exit code is 0 after q, 130 after Ctrl-C, 1 for a failure and 2 for a wrong command line.

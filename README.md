@@ -57,9 +57,10 @@ Without `--since`, colors only tell the outer rectangles apart, and violet is wh
   If both scans read all of it, that's the difference in size. Otherwise it isn't exact, and is
   what's known to have come less what's known to have gone. A gathered block has its items' sum.
 - **Unknown isn't shrunk.** If either scan couldn't read all of an item, its mark starts with `?`,
-  no drop is given beside its size or in the line about its change, and its color isn't the blue.
-  It's the violet unless it was seen to grow. A size that may be too low says so. Lightening those
-  colors, cutting labels to fit and putting them on the screen are only tested.
+  and its color isn't the blue. Unless it was seen to grow, it has no `▲` and no change beside its
+  size, the line about its change says "unknown", and with `--since` it's the violet. A size that
+  may be too low says so. The amounts, lightening those colors, cutting labels to fit and putting
+  them on the screen are only tested.
 - **The jump,** at the start and on each later one, goes to a folder with more than half the growth
   of each folder around it, the top included, and with no such folder below it. If several branches
   have one, it follows one that grew most. If the total didn't grow, it goes to the top. What's
@@ -70,14 +71,16 @@ Without `--since`, colors only tell the outer rectangles apart, and violet is wh
 - **A listing** reads back as it was saved, and each row is in the tree at its own path, with its
   size or marked unreadable. Rows are refused if one is in no folder, a folder has a name twice or
   the total is over 9.2 EB, and never otherwise. Refusing text that isn't a listing is only tested.
-- **Nothing is written** without `--save`. With it, there's at most one save, to that file, after a
-  finished scan. That the file then holds that scan's listing, or else the last one whole, is only
-  tested, with kills, power cuts and a failure of each disk call.
+- **Nothing is written** without `--save`. With it, there's at most one save, to that file, of a
+  finished scan's listing, and only if its rows won't be refused. That the file then holds that
+  listing, or else the last one whole, is only tested, with kills, power cuts and a failure of each
+  disk call.
 
 ## What else is only tested
 - That areas are close to sizes and shapes are close to square, and which items are gathered.
 - The scan, including noticing what can't be read. Denied folders and failed calls are on a fake
   disk.
+- That borders and labels can be seen with 16 colors, and that the screen follows a resize.
 - The command line, including which listing is taken as the older, and the exit codes.
 
 ## What's checked as it runs
