@@ -72,9 +72,9 @@ Without `--since`, colors only tell the outer rectangles apart, and violet is wh
   size or marked unreadable. Rows are refused if one is in no folder, a folder has a name twice or
   the total is over 9.2 EB, and never otherwise. Refusing text that isn't a listing is only tested.
 - **Nothing is written** without `--save`. With it, there's at most one save, to that file, of a
-  finished scan's listing, and only if its rows won't be refused. That the file then holds that
-  listing, or else the last one whole, is only tested, with kills, power cuts and a failure of each
-  disk call.
+  finished scan's listing. Its rows are checked on every save, as they are when it's opened. That
+  the file then holds that listing, or else the last one whole, is only tested, with kills, power
+  cuts and a failure of each disk call.
 
 ## What else is only tested
 - That areas are close to sizes and shapes are close to square, and which items are gathered.

@@ -46,7 +46,7 @@ spec fn is_in_doubt(node: Node) -> Bool {
 spec fn is_seen_to_grow(node: Node) -> Bool { node.growth is some(change) and change.bytes > 0 }
 
 fn mark_of(node: Node) -> Text {
-  // What's in doubt is marked unknown, and never as having shrunk. Nothing else is.
+  // Just what's in doubt is marked unknown, and it's never marked as having shrunk.
   claim if is_in_doubt(node) {
     result == if is_seen_to_grow(node) { "?▲" } else { "?" }
   } else {

@@ -76,7 +76,7 @@ fn save_listing(scanned: Listing, file: Path) {
     contents == scanned.encode().bytes and listing.is_sound(scanned.rows)
   }
 
-  _ = snapshot_of(scanned)
+  _ = snapshot_of(scanned)  // This fails if opening it would.
   io.save(file, scanned.encode()) catch e { fail Failure { message: "can't save {e}" } }
 }
 
