@@ -1,10 +1,12 @@
 // These tests run the real main on a simulated machine.
+import file_details
+import random
 import system { FakeDisk }
 import tasks
 import extra/tui
 import server/scenarios {
-  CommandResult, HostProcess, becomes_true, check_all_or_nothing, main_host, read_file, run_command,
-  start_command, write_file,
+  CommandResult, HostProcess, becomes_true, check_all_or_nothing, main_host, read_file,
+  read_file_bytes, run_command, start_command, write_file,
 }
 import ./samples { listing_of }
 
@@ -44,6 +46,43 @@ test "--save says when something couldn't be read" with scenarios {
     expect run_command("drive --save a.json")
       == CommandResult { stderr: "treemap: couldn't read 1 item, saved as unknown\n" }
     expect saved_rows("a.json") == listing_of("docs/report.txt=3000 video?").rows
+  })
+}
+
+fn refusal(file: Str) -> CommandResult {
+  CommandResult {
+    exit_code: 1,
+    stderr: "treemap: won't replace \"{file}\" because it isn't a listing\n",
+  }
+}
+
+test "--save leaves a document as it was, and nothing beside it" with scenarios {
+  scenarios.run(main, autostart: false, () => {
+    var rng = random.new(1)
+    budget = rng.bytes(5000)
+    write_file("drive/docs/budget.xlsx", budget)
+    before = changes_tried()
+    expect run_command("drive --save drive/docs/budget.xlsx") == refusal("drive/docs/budget.xlsx")
+    expect read_file_bytes("drive/docs/budget.xlsx") == budget and changes_tried() == before
+  })
+}
+
+fn make_link(target: Path, at: Path) {
+  main_host().edit_disk(disk => with Fs, Disk, FileInfo, FileControl = edit disk {
+    file_details.make_symlink(target, at) catch e { panic("{e}") }
+  })
+}
+
+test "--save leaves another program's JSON, and a link to it" with scenarios {
+  scenarios.run(main, autostart: false, () => {
+    write_drive()
+    write_file("package.json", `{"name":"app"}`)
+    make_link("package.json", "link.json")
+    before = changes_tried()
+    for file in ["package.json", "link.json"] {
+      expect run_command("drive --save {file}") == refusal(file)
+      expect read_file("package.json") == `{"name":"app"}` and changes_tried() == before
+    }
   })
 }
 
