@@ -86,6 +86,42 @@ test "--save leaves another program's JSON, and a link to it" with scenarios {
   })
 }
 
+// Most of these come close to being a listing.
+const other_files = [
+  "\n",
+  "\{",
+  "\{}",
+  "folder,scanned,rows\n",
+  `{"folder":"/drive"}`,
+  `{"folder":"inbox","messages":[]}`,
+  `{"rows":[]}`,
+  `{"rows":[[1,2]],"folder":"/drive"}`,
+  `{"rows":[{"id":1,"name":"a"}]}`,
+  `{"rows":[{"depth":1,"name":"a"}]}`,
+  `{"rows":[{"depth":1,"name":"well 7","found":"oil"}]}`,
+  `{"folder":"receipts","scanned":"yes","rows":[]}`,
+  `{"folder":"receipts","scanned":"2027-01-01T00:00:00Z","rows":[{"total":5}]}`,
+  `{"folder":"receipts","scanned":"2027-01-01T00:00:00Z","rows":[],"pages":3}`,
+  `[{"folder":"/drive","scanned":"2027-01-01T00:00:00Z","rows":[]}]`,
+  `See {"folder":"/drive","scanned":"2027-01-01T00:00:00Z","rows":[]}`,
+]
+
+// The file may have come during the scan, so this starts when that has finished.
+test "no save changes a file that isn't a listing, by any of its names" (first: u8, rest: List<u8>)
+    with Fs, Disk, FileInfo, FileControl = FakeDisk.new() {
+  file_details.make_symlink("mine", "link")
+  names: List<Path> = ["mine", "link"]
+  for contents in [concat([[first], rest])] + other_files.map(text => copy text.bytes) {
+    Fs.write_file("mine", contents)
+    before = Fs.changes_tried
+    for name in names {
+      expect save_listing(listing_of("a=1"), name) fails Failure { .. }
+    }
+
+    expect io.read("mine") == contents and Fs.changes_tried == before
+  }
+}
+
 test "the last listing survives a failed scan and a full disk" with scenarios {
   scenarios.run(main, autostart: false, () => {
     write_drive()
