@@ -16,6 +16,7 @@ pub data Row { depth: Depth, name: Text, found: Found }
 pub data Listing { folder: Text, scanned: Moment, rows: List<Row> }
 
 pub Listing is Json { is_saved = true }
+pub Found is Json
 
 pub type Damage = outside_any_folder(name: Text) | listed_twice(name: Text)
 

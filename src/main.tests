@@ -8,7 +8,7 @@ import server/scenarios {
   CommandResult, HostProcess, becomes_true, check_all_or_nothing, main_host, read_file,
   read_file_bytes, run_command, start_command, write_file,
 }
-import ./samples { listing_of }
+import ./samples { listing_of, other_files }
 
 fn write_drive() {
   write_file("drive/docs/report.txt", "x".repeat(3000))
@@ -85,26 +85,6 @@ test "--save leaves another program's JSON, and a link to it" with scenarios {
     }
   })
 }
-
-// Most of these come close to being a listing.
-const other_files = [
-  "\n",
-  "\{",
-  "\{}",
-  "folder,scanned,rows\n",
-  `{"folder":"/drive"}`,
-  `{"folder":"inbox","messages":[]}`,
-  `{"rows":[]}`,
-  `{"rows":[[1,2]],"folder":"/drive"}`,
-  `{"rows":[{"id":1,"name":"a"}]}`,
-  `{"rows":[{"depth":1,"name":"a"}]}`,
-  `{"rows":[{"depth":1,"name":"well 7","found":"oil"}]}`,
-  `{"folder":"receipts","scanned":"yes","rows":[]}`,
-  `{"folder":"receipts","scanned":"2027-01-01T00:00:00Z","rows":[{"total":5}]}`,
-  `{"folder":"receipts","scanned":"2027-01-01T00:00:00Z","rows":[],"pages":3}`,
-  `[{"folder":"/drive","scanned":"2027-01-01T00:00:00Z","rows":[]}]`,
-  `See {"folder":"/drive","scanned":"2027-01-01T00:00:00Z","rows":[]}`,
-]
 
 // The file may have come during the scan, so this starts when that has finished.
 test "no save changes a file that isn't a listing, by any of its names" (first: u8, rest: List<u8>)

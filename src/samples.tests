@@ -70,3 +70,23 @@ pub fn random_sketch(edit rng: random.Rng, levels: Size, folder: Str = "") -> Te
 
   sketch
 }
+
+// Files that aren't listings, though most of them come close.
+pub const other_files = [
+  "\n",
+  "\{",
+  "\{}",
+  "folder,scanned,rows\n",
+  `{"folder":"/drive"}`,
+  `{"folder":"inbox","messages":[]}`,
+  `{"rows":[]}`,
+  `{"rows":[[1,2]],"folder":"/drive"}`,
+  `{"rows":[{"id":1,"name":"a"}]}`,
+  `{"rows":[{"depth":1,"name":"a"}]}`,
+  `{"rows":[{"depth":1,"name":"well 7","found":"oil"}]}`,
+  `{"folder":"receipts","scanned":"yes","rows":[]}`,
+  `{"folder":"receipts","scanned":"2027-01-01T00:00:00Z","rows":[{"total":5}]}`,
+  `{"folder":"receipts","scanned":"2027-01-01T00:00:00Z","rows":[],"pages":3}`,
+  `[{"folder":"/drive","scanned":"2027-01-01T00:00:00Z","rows":[]}]`,
+  `See {"folder":"/drive","scanned":"2027-01-01T00:00:00Z","rows":[]}`,
+]
