@@ -14,9 +14,6 @@
 - **How much damage must a listing's reader notice?** A listing has no checksum. One that's cut
   short or isn't a tree is refused, but a changed digit or name makes another valid listing, which
   can show growth that never happened. A checksum would catch that, and refuse hand-edited ones.
-- **May `--save` replace a file that isn't a listing?** It replaces whatever file it's given, even
-  one in the scanned folder. It could refuse any but a listing. Either way, typing `--save` for
-  `--since` loses the older listing, unless replacing one needed a flag.
 
 ## What must always hold
 1. The rectangles fill their parent. No cell is covered twice, left out or outside it.
@@ -29,6 +26,7 @@
 6. Looking at my files never changes them. Nothing is written but the listing that I ask for.
 7. A saved listing shows what the scan saw, and can be opened again. One that's cut short or isn't
    a tree is refused.
+8. Saving never replaces a file of mine that isn't a listing.
 
 ## Other rules
 - A scan follows no link but PATH itself, and counts a link's own length. It enters mounted disks.
@@ -53,4 +51,5 @@
 - The map needs a terminal as both its input and its output. Alt and a key act as Esc and that key.
 - An older listing that's of another path, or is really the newer, is used with a warning.
 - `--save` replaces its file whole or not at all, and succeeds even if some items were unreadable.
+- `--save` doesn't judge a pipe, a terminal or /dev/null, which have no contents to lose.
 - The exit code is 0 after q, 130 after Ctrl-C, 1 for a failure and 2 for a wrong command line.

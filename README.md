@@ -45,6 +45,25 @@ something to compare with.
 
 Without `--since`, colors only tell the outer rectangles apart, and violet is what couldn't be read.
 
+## What `--save` replaces
+It writes an ordinary file only if that doesn't exist yet, is empty or is a listing. Any other, or
+one that it can't read, is left as it was, and it exits with 1 before it scans. A link is judged by
+what it points to. No flag forces it, so delete the file if you mean to lose it.
+
+**Any listing is replaced without a question,** whichever folder it's of. So typing `--save` for
+`--since` loses the older listing.
+
+**The rule:** a file is a listing if it reads as one up to the end of its first row, or of its last
+field if it has no rows. Spacing and the order of fields don't matter. A file that's cut short
+before that counts too, so long as it has its first field's name.
+
+**Its limit:** a listing that's damaged within that beginning is refused like any other file, so a
+nightly job fails until you delete it. A file that does begin that way is replaced whatever comes
+after, even notes that you've added.
+
+The file is judged again when the scan ends. What another program puts there after that, while the
+listing is being written, is still lost.
+
 ## What's proved, and where each proof stops
 - **The rectangles** fill the map, and a folder with room has its contents fill the inside of its
   border. No cell is covered twice, left out or outside. Each rectangle, at any depth, is drawn on
@@ -75,6 +94,9 @@ Without `--since`, colors only tell the outer rectangles apart, and violet is wh
   finished scan's listing. Its rows are checked on every save, as they are when it's opened. That
   the file then holds that listing, or else the last one whole, is only tested, with kills, power
   cuts and a failure of each disk call.
+- **A file that isn't a listing is kept.** Before the scan, and again before the save, an ordinary
+  file at that path has been opened and judged to be empty or a listing. The judging itself, by the
+  rule above, is only tested.
 
 ## What else is only tested
 - That areas are close to sizes and shapes are close to square, and which items are gathered.

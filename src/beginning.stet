@@ -151,7 +151,7 @@ fn Field.can_hold(self, token: Str) -> Bool {
   match self {
     :folder | :name => token.starts_with("\"")
     // A listing also opens if its time is a number, or has more decimal places than were kept.
-    :scanned => reads_as<Moment>(token) or reads_as<Int>(token) or token.size >= max_token_bytes
+    :scanned => reads_as<Moment>(token) or reads_as<F64>(token) or token.size >= max_token_bytes
     :rows => false
     :depth => reads_as<Depth>(token)
     :found => reads_as<Found>(token)

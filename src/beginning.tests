@@ -75,6 +75,7 @@ test "a listing that opens is one, however long or odd its beginning is" {
     (".000", ".{"0".repeat(1000)}"),
     (".000Z", "+01:00"),
     (`"1970-01-01T00:00:00.000Z"`, "5"),
+    (`"1970-01-01T00:00:00.000Z"`, "-5.5"),
     (":7", ":-0"),
   ] {
     text = listing_of("X=7").encode().replace(usual, odd)

@@ -7,6 +7,7 @@ import screen_io { ScreenIo }
 import terminal
 import extra/term_ui as ui
 import ./app { App, Snapshot }
+import ./beginning { Beginning, Verdict }
 import ./listing { Listing }
 import ./scan
 import ./tree
@@ -66,8 +67,38 @@ fn scan_folder(path: Path) -> Listing {
   scanned
 }
 
+// Reads no more of the file than it takes to tell whether it's a listing.
+fn judge(file: io.File) -> Verdict {
+  var start = Beginning.new(), at: Size = 0
+  while not start.is_settled() and file.next_at(edit at) is some(piece) { start.add(piece) }
+  start.verdict()
+}
+
+// A save can't replace what's in any of the others, and reading one may wait forever.
+fn holds_data(stat: io.Stat) -> Bool { stat.kind is not (:folder | :pipe | :socket | :char_device) }
+
+// Fails if a save to this path could destroy anything but a listing.
+fn check_replaceable(file: Path) {
+  claim before io.open(path) { path == file }
+  claim if succeeds {
+    last io.stat(file) returned found
+      and (not (found is some(stat) and stat.kind is :file)
+        or (last judge returned verdict and verdict is :empty | :listing))
+  }
+
+  stat = io.stat(file) catch e { fail Failure { message: "can't save {e}" } }
+  if not holds_data(stat else return) { return }
+  verdict = judge(io.open(file)) catch e {
+    fail Failure { message: "won't replace a file that it can't read: {e}" }
+  }
+
+  if verdict is :other {
+    fail Failure { message: "won't replace {file.display()} because it isn't a listing" }
+  }
+}
+
 fn save_listing(scanned: Listing, file: Path) {
-  claim never uses files except [io.save]
+  claim never uses files except [files.read, io.save]
   claim before io.save(path, _) { path == file }
   claim if succeeds { io.save returned _ }
 
@@ -76,11 +107,20 @@ fn save_listing(scanned: Listing, file: Path) {
     contents == scanned.encode().bytes and listing.is_sound(scanned.rows)
   }
 
+  // It never writes over a file that it hasn't looked at since the scan.
+  claim before io.save(path, _) { last check_replaceable(path) returned _ }
+
   _ = snapshot_of(scanned)  // This fails if opening it would.
-  io.save(file, scanned.encode()) catch e { fail Failure { message: "can't save {e}" } }
+  encoded = scanned.encode()
+  check_replaceable(file)
+  io.save(file, encoded) catch e { fail Failure { message: "can't save {e}" } }
 }
 
 fn scan_and_save(folder: Path, file: Path) {
+  // Nobody waits for a scan that was never going to be allowed to replace the file.
+  claim before scan_folder(_) { check_replaceable(file) returned _ }
+
+  check_replaceable(file)
   scanned = scan_folder(folder)
   save_listing(scanned, file)
   unreadable = scanned.rows.count(row => row.found is :unreadable)

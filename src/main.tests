@@ -1,5 +1,6 @@
 // These tests run the real main on a simulated machine.
 import file_details
+import json
 import random
 import system { FakeDisk }
 import tasks
@@ -14,6 +15,8 @@ fn write_drive() {
   write_file("drive/docs/report.txt", "x".repeat(3000))
   write_file("drive/video/clip.mp4", "x".repeat(6000))
 }
+
+fn last_listing() -> Text { listing_of("old=1").encode() }
 
 fn saved_rows(file: Str) -> List<listing.Row> {
   Listing.decode(read_file(file) else panic("{file} wasn't saved")).rows
@@ -52,7 +55,7 @@ test "--save says when something couldn't be read" with scenarios {
 fn refusal(file: Str) -> CommandResult {
   CommandResult {
     exit_code: 1,
-    stderr: "treemap: won't replace \"{file}\" because it isn't a listing\n",
+    stderr: "treemap: won't replace {file} because it isn't a listing\n",
   }
 }
 
@@ -70,6 +73,12 @@ test "--save leaves a document as it was, and nothing beside it" with scenarios 
 fn make_link(target: Path, at: Path) {
   main_host().edit_disk(disk => with Fs, Disk, FileInfo, FileControl = edit disk {
     file_details.make_symlink(target, at) catch e { panic("{e}") }
+  })
+}
+
+fn set_mode(path: Path, mode: Int) {
+  main_host().edit_disk(disk => with Fs, Disk, FileInfo, FileControl = edit disk {
+    file_details.chmod(path, mode) catch e { panic("{e}") }
   })
 }
 
@@ -102,10 +111,46 @@ test "no save changes a file that isn't a listing, by any of its names" (first: 
   }
 }
 
+test "--save refuses a file before it scans, and says why if it can't read it" with scenarios {
+  scenarios.run(main, autostart: false, () => {
+    write_file("notes.txt", "mine")
+    expect run_command("gone --save notes.txt") == refusal("notes.txt")
+
+    write_file("a.json", last_listing())
+    set_mode("a.json", 0o200)
+    expect run_command("gone --save a.json") == CommandResult {
+      exit_code: 1,
+      stderr: "treemap: won't replace a file that it can't read: \"a.json\": access is denied\n",
+    }
+  })
+}
+
+const pretty = json.pretty(
+  `{"rows":[{"depth":1,"name":"old.txt","found":{"file":7000}}],`
+    + `"folder":"/here/drive","scanned":"1970-01-01T00:00:00.000Z"}`
+)
+
+test "--save writes a file that's missing, empty or any listing, even a damaged one"
+    with scenarios {
+  name = each("a.json", "link.json")
+  scenarios.run(main, autostart: false, () => {
+    write_drive()
+    make_link("a.json", "link.json")
+    another = listing_of(samples.many_files(100, 5)).encode()
+    half = another[..another.size / 2]
+    files: List<Text?> = [none, "", another, half, half + "\x00".repeat(99), pretty]
+    for file in files {
+      if file is some(contents) { write_file("a.json", contents) }
+      expect run_command("drive --save {name}") == CommandResult {}
+      expect saved_rows("a.json") == listing_of("docs/report.txt=3000 video/clip.mp4=6000").rows
+    }
+  })
+}
+
 test "the last listing survives a failed scan and a full disk" with scenarios {
   scenarios.run(main, autostart: false, () => {
     write_drive()
-    write_file("a.json", "kept")
+    write_file("a.json", last_listing())
     expect run_command("gone --save a.json") == CommandResult {
       exit_code: 1,
       stderr: "treemap: can't scan \"gone\": no such file or folder\n",
@@ -114,16 +159,16 @@ test "the last listing survives a failed scan and a full disk" with scenarios {
     main_host().edit_disk(disk => { disk.free_bytes = 0 })
     full = run_command("drive --save a.json")
     expect full.exit_code == 1 and full.stderr.contains("can't save")
-    expect read_file("a.json") == "kept"
+    expect read_file("a.json") == last_listing()
   })
 }
 
 // A few sparse files can add up to this much.
 test "the last listing survives a scan that's too large to be opened again"
     with Fs, Disk, FileInfo, FileControl = FakeDisk.new() {
-  Fs.write_file("a.json", "kept")
+  Fs.write_file("a.json", last_listing())
   expect save_listing(listing_of("a={Int.max_value()} b=1"), "a.json") fails Failure { .. }
-  expect io.read_text("a.json") == "kept"
+  expect io.read_text("a.json") == last_listing()
   save_listing(listing_of("a={Int.max_value()} b=0"), "a.json")
   expect snapshot_of(read_listing("a.json")).top.bytes == Int.max_value()
 }
@@ -156,7 +201,8 @@ test "whichever disk call fails, a whole listing is left, and --save says which"
     })
 
     rows = saved_rows("a.json")
-    if result.stderr.starts_with("treemap: can't scan") {
+    if result.stderr.starts_with("treemap: can't scan")
+        or result.stderr.starts_with("treemap: won't replace a file that it can't read") {
       expect result.exit_code == 1 and rows == earlier.rows
     } else if result.stderr.starts_with("treemap: can't save") {
       // If it's the sync after the rename that fails, the new one is already in place.
