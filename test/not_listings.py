@@ -1,0 +1,54 @@
+#!/usr/bin/env python3
+# Checks that the built program, PROGRAM, refuses large files that aren't listings in little memory.
+import os, pty, select, subprocess
+
+PROGRAM = os.environ["PROGRAM"]
+MAX_MEMORY = 50_000_000  # bytes
+PATIENCE = 120  # seconds
+
+
+def run(command):
+    """Runs it on a terminal, and returns its exit code, what it said and its peak memory."""
+    ours, theirs = pty.openpty()
+    child = subprocess.Popen(command, stdin=theirs, stdout=theirs, stderr=theirs)
+    os.close(theirs)
+    said = b""
+    try:
+        while select.select([ours], [], [], PATIENCE)[0]:
+            said += os.read(ours, 1 << 16)
+        child.kill()
+    except OSError:  # This is how Linux says that the other end has closed.
+        pass
+    _, status, usage = os.wait4(child.pid, 0)
+    os.close(ours)
+    return os.waitstatus_to_exitcode(status), said.decode(), usage.ru_maxrss * 1024
+
+
+def write(file, start, size):
+    """The rest is zeros, which take no room on the disk."""
+    with open(file, "wb") as out:
+        out.write(start)
+        out.truncate(size)
+
+
+def expect_refused(command, file):
+    code, said, memory = run(command)
+    assert code == 1 and file in said and "isn't a listing" in said, (command, code, said, memory)
+    assert "limit" not in said and memory < MAX_MEMORY, (command, said, memory)
+
+
+def expect_refused_everywhere(file):
+    size = os.path.getsize(file)
+    for arguments in [file], ["drive", "--since", file], ["drive", "--save", file]:
+        expect_refused([PROGRAM, *arguments], file)
+    assert os.path.getsize(file) == size
+    os.remove(file)
+
+
+def disk_image():
+    write("big.img", b"", 3_000_000_000)
+    expect_refused_everywhere("big.img")
+
+
+os.mkdir("drive")
+disk_image()
