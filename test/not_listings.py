@@ -50,5 +50,39 @@ def disk_image():
     expect_refused_everywhere("big.img")
 
 
+def other_large_files():
+    """Each goes wrong at another place, and some could be a listing until their very end."""
+    for start, filler, end in [
+        (b"", b"a line of a log\n", b""),
+        (b"", b"7", b""),
+        (b"", b" \n", b""),
+        (b"", b"[", b""),
+        (b"", b'{"folder":"inbox"}\n', b""),
+        (b'{"', b"a", b'":1}'),
+        (b'{"folder":"', b"a", b'","messages":[]}'),
+        (b'{"rows":[', b'{"id":1},', b'{"id":2}]}'),
+    ]:
+        with open("big.dat", "wb") as out:
+            out.write(start)
+            while out.tell() <= MAX_MEMORY:
+                out.write(filler * 100_000)
+            out.write(end)
+        expect_refused_everywhere("big.dat")
+
+
+def long_pipe():
+    expect_refused(["bash", "-c", 'exec "$PROGRAM" <(head -c 200000000 /dev/zero)'], "/dev/fd/")
+
+
+def damaged_listing():
+    """This one is read whole, and its size isn't the trouble with it either."""
+    write("big.json", b'{"rows":[{"depth":1,"name":"a","found":"folder"},', (1 << 30) + 1)
+    code, said, _ = run([PROGRAM, "big.json"])
+    assert code == 1 and "damaged" in said and "limit" not in said, (code, said)
+
+
 os.mkdir("drive")
 disk_image()
+other_large_files()
+long_pipe()
+damaged_listing()
