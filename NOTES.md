@@ -34,7 +34,7 @@
 - A file that can't be measured is unknown, and is shown as a folder that couldn't be read. So is a
   folder 10,000 levels down, which isn't entered. If PATH itself can't be read, or holds over
   9.2 EB, that's an error, and `--save` keeps the last listing.
-- A PATH that's a file is read whole into memory, even if it turns out not to be a listing.
+- A listing can come from a pipe. A damaged one of 1 GiB or more is refused without saying where.
 - What the older scan couldn't read is unknown too, and doesn't count as growth.
 - What was removed isn't drawn, but counts against its folder's growth.
 - If a file takes a folder's place, or a folder a file's, one was removed and the other is new.

@@ -345,6 +345,30 @@ test "what isn't a whole listing is refused, with the reason" with scenarios {
   })
 }
 
+test "what isn't a listing is named, as PATH and after --since" with scenarios {
+  arguments = each("mine", "drive --since mine")
+  scenarios.run(main, autostart: false, () => {
+    write_drive()
+    for contents in other_files[..] + [""] {
+      write_file("mine", contents)
+      result = run_command(arguments, has_terminal: true)
+      expect result.exit_code == 1
+      expect (result.stdout + result.stderr).contains(`"mine" isn't a listing`)
+    }
+  })
+}
+
+test "a listing opens the same if it's indented and has its rows first" with scenarios {
+  arguments = each("", "drive --since ")
+  scenarios.run(main, autostart: false, () => {
+    write_drive()
+    write_file("pretty.json", pretty)
+    write_file("plain.json", Listing.decode(pretty).encode())
+    plain = screen(start_and_wait("{arguments}plain.json", "quit"))
+    expect screen(start_and_wait("{arguments}pretty.json", "quit")) == plain
+  })
+}
+
 test "--since shows what grew, and not what can no longer be read" with scenarios {
   scenarios.run(main, autostart: false, () => {
     write_drive()

@@ -70,6 +70,16 @@ def million_files():
     ])
 
 
+def through_a_pipe():
+    os.mkfifo("pipe")
+    writer = subprocess.Popen(["sh", "-c", "exec cat old.json > pipe"])
+    try:
+        play(["new.json", "--since", "pipe"], [("", "explains 100% of the 100.0 MB of growth")])
+    finally:
+        writer.kill()
+        writer.wait()
+
+
 def write_at_depth(top, sizes):
     """Makes a chain of folders, with a file of the given size at each depth in `sizes`."""
     os.mkdir(top)
@@ -100,4 +110,5 @@ def deep_folder():
 
 
 million_files()
+through_a_pipe()
 deep_folder()
