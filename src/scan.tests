@@ -2,6 +2,7 @@ import file_details
 import random
 import system { FakeDisk }
 import ./growth
+import ./labels
 import ./samples { all_nodes, listing_of, random_sketch }
 
 with Fs, Disk, FileInfo, FileControl = FakeDisk.new()
@@ -104,4 +105,36 @@ test "a scan of any tree lists all that can be read, and marks the rest" (seed: 
   }
 
   expect rows() == expected
+}
+
+fn expect_true_slashes(folder: tree.Node, path: Str) {
+  for item in folder.children {
+    inner = "{path}/{item.name}"
+    expect labels.name_of(item.value) == item.name + if Fs.is_folder(inner) { "/" } else { "" }
+    expect_true_slashes(item.value, inner)
+  }
+}
+
+// Fills a folder with files, links and folders, some of which are closed or can only be listed.
+fn fill_at_random(edit rng: random.Rng, folder: Path, levels: Size) {
+  io.make_folders(folder)
+  for name in ["a", "b", "c"] {
+    path: Path = "{folder}/{name}"
+    match rng.below(if levels > 1 { 4 } else { 2 }) {
+      0 => io.save(path, "abc")
+      1 => file_details.make_symlink("nowhere", path)
+      else => {
+        fill_at_random(edit rng, path, levels - 1)
+        file_details.chmod(path, [0o700, 0o700, 0o400, 0][rng.below(4)])
+      }
+    }
+  }
+}
+
+test "whatever can't be read, just the folders are labeled as folders" (seed: u64) {
+  var rng = random.new(seed)
+  fill_at_random(edit rng, "top", 3)
+  Fs.failing_calls = [rng.below(60)]
+  scanned = scan("top", _ => {}) catch _ { return }
+  expect_true_slashes(Listing.decode(scanned.encode()).to_tree(), "top")
 }
