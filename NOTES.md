@@ -19,8 +19,8 @@
 1. The rectangles fill their parent. No cell is covered twice, left out or outside it.
 2. No byte is lost or counted twice. A folder's total is the sum of its files, and the blocks on the
    screen add up to it, with the files that are too small to draw gathered into one.
-3. A folder that couldn't be read is marked unknown, and neither it nor a folder around it is ever
-   reported as having shrunk.
+3. What couldn't be read or measured is marked unknown, and neither it nor a folder around it is
+   ever reported as having shrunk.
 4. The jump lands on the deepest folder that explains most of the growth.
 5. I can get to every file with the arrows and by zooming.
 6. Looking at my files never changes them. Nothing is written but the listing that I ask for.
@@ -31,9 +31,11 @@
 ## Other rules
 - A scan follows no link but PATH itself, and counts a link's own length. It enters mounted disks.
   A folder has no size of its own. Units are decimal, and times are in UTC.
-- A file that can't be measured is unknown, and is shown as a folder that couldn't be read. So is a
-  folder 10,000 levels down, which isn't entered. If PATH itself can't be read, or holds over
-  9.2 EB, that's an error, and `--save` keeps the last listing.
+- A file that can't be measured is unknown. So is a folder 10,000 levels down, which isn't entered.
+- A name ends in a slash just if the scan knew it to be a folder. A listing from an earlier version
+  doesn't say which unknown items are files, so they all have one.
+- If PATH itself can't be read, or holds over 9.2 EB, that's an error, and `--save` keeps the last
+  listing.
 - A listing can come from a pipe. A damaged one of 1 GiB or more is refused without saying where.
 - What the older scan couldn't read is unknown too, and doesn't count as growth.
 - What was removed isn't drawn, but counts against its folder's growth.

@@ -7,7 +7,7 @@ pub type Trend = grew | shrank | unchanged | unknown
 pub type Earlier = seen(Frozen<Node>) | absent | hidden
 
 spec fn holds_unreadable(node: Node) -> Bool {
-  node.kind is :unreadable or any child in node.children { holds_unreadable(child.value) }
+  node.kind is :unreadable(_) or any child in node.children { holds_unreadable(child.value) }
 }
 
 // Returns none if the node hasn't been compared. Growth that was seen is reported even if there's
@@ -50,7 +50,7 @@ pub spec fn is_compared(shown: Node, now: Node, earlier: Earlier) -> Bool {
 spec fn earlier_child(earlier: Earlier, name: Str) -> Earlier {
   :seen(before) = earlier else return earlier
   if last_named(before.children, name) is some(child) { return :seen(child) }
-  if before.kind is :unreadable { :hidden } else { :absent }
+  if before.kind is :unreadable(_) { :hidden } else { :absent }
 }
 
 spec fn last_named(nodes: [Frozen<Node>], name: Str) -> Frozen<Node>? {
@@ -69,7 +69,7 @@ spec fn has_right_growth(shown: Node, now: Node, earlier: Earlier) -> Bool {
     }
     :absent if now.is_complete => change.is_exact and change.bytes == now.bytes
     :seen(before) => {
-      new_file = if now.kind is :file and before.kind is not :unreadable { now.bytes } else { 0 }
+      new_file = if now.kind is :file and before.kind is not :unreadable(_) { now.bytes } else { 0 }
       not change.is_exact and change.bytes == in_children + new_file - known_gone(before, now)
     }
     :absent | :hidden => not change.is_exact and change.bytes == in_children
@@ -78,7 +78,7 @@ spec fn has_right_growth(shown: Node, now: Node, earlier: Earlier) -> Bool {
 
 // What used to be in a folder that can't be read isn't counted as lost.
 spec fn known_gone(before: Node, now: Node) -> Int {
-  if now.kind is :unreadable { return 0 }
+  if now.kind is :unreadable(_) { return 0 }
   if before.kind is :file { return before.bytes }
   before.children.sum(was => {
     if any child in now.children { child.name == was.name } { 0 } else { was.bytes }
@@ -97,7 +97,7 @@ fn compare_node(now: Node, earlier: Earlier) -> Node {
   claim result.bytes == now.bytes and result.is_complete == now.is_complete
 
   // What used to be in a folder that can't be opened isn't counted as lost.
-  claim if now.kind is :unreadable and now.children.is_empty() { result.growth?.bytes == 0 }
+  claim if now.kind is :unreadable(_) and now.children.is_empty() { result.growth?.bytes == 0 }
 
   // Nothing is said to have grown by more than it holds, or at all if the older scan was kept out.
   claim result.growth is some(change) and change.bytes <= now.bytes
@@ -139,7 +139,7 @@ fn compare_node(now: Node, earlier: Earlier) -> Node {
     added = if now.kind is :file and earlier.lists_everything() { now.bytes } else { in_children }
 
     // An item is only known to be gone if what's now in its folder's place was read to its end.
-    removed = if now.kind is :unreadable { 0 } else { earlier.removed_bytes(now) }
+    removed = if now.kind is :unreadable(_) { 0 } else { earlier.removed_bytes(now) }
     Growth { bytes: added - removed, is_exact: false }
   }
 
@@ -171,7 +171,7 @@ fn Earlier.children_by_name(self) -> Map<Text, Frozen<Node>> {
 // Returns whether an item that the older scan doesn't list here really wasn't here.
 fn Earlier.lists_everything(self) -> Bool {
   match self {
-    :seen(node) => node.kind is not :unreadable
+    :seen(node) => node.kind is not :unreadable(_)
     :absent => true
     :hidden => false
   }
@@ -187,7 +187,7 @@ fn Earlier.exact_bytes(self) -> Int? {
 
 // What an item has lost: the children that had no match, or the file whose place it took.
 fn Earlier.removed_bytes(self, now: Node) -> Int {
-  claim if now.kind is not :unreadable {
+  claim if now.kind is not :unreadable(_) {
     result == if self is :seen(before) { known_gone(before.value, now) } else { 0 }
   }
 

@@ -122,7 +122,7 @@ fn size_at(paths: Map<Text, Found>, path: Str) -> Int? {
   match paths.get(path) {
     some(:file(bytes)) => bytes
     some(:folder) => 0
-    some(:unreadable) => none
+    some(:unreadable | :unmeasured) => none
     none => if path.is_empty() { 0 } else { size_at(paths, path.cut_last('/').0).map(_ => 0) }
   }
 }

@@ -17,8 +17,8 @@ pub fn shorten(figures: Str) -> Text {
 
 pub fn name_of(node: Node) -> Text {
   match node.kind {
-    :file => node.name
-    :folder | :unreadable => if node.name.ends_with("/") { node.name } else { "{node.name}/" }
+    :file | :unreadable(false) => node.name
+    :folder | :unreadable(true) => if node.name.ends_with("/") { node.name } else { "{node.name}/" }
     :gathered => "{node.children.size.with_commas()} small items"
   }
 }
@@ -104,7 +104,7 @@ pub fn figures(node: Node) -> List<Text> {
 
 // Everything but the name, for a line of its own.
 pub fn details(node: Node) -> Text {
-  if node.kind is :unreadable and node.bytes == 0 { return "size unknown: it couldn't be read" }
+  if node.kind is :unreadable(_) and node.bytes == 0 { return "size unknown: it couldn't be read" }
   var text = node.bytes.with_noun("byte")
   if node.kind is not :file { text.add(" in {node.files.with_noun("file")}") }
   if node.is_complete { text } else { "{text}, plus what couldn't be read" }

@@ -27,3 +27,9 @@ test "what couldn't be read before has an exact size, but not an exact change" {
   expect described("a?/x=1", "a/x=2")
     == "?▲a/ | 2 B +1 B? | 2 bytes in 1 file | Grew by 1 B, in what both scans could read"
 }
+
+test "a file that couldn't be measured has no slash, and its change is unknown" {
+  expect described(each("", "a=9", "a=?", "a?", "a/x=9"), "a=?")
+    == "?a | unknown | size unknown: it couldn't be read | {unknown}"
+  expect described("a=?", "a=2") == "?a | 2 B | 2 bytes | {unknown}"
+}

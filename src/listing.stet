@@ -8,7 +8,15 @@ pub const max_levels = 10_000
 // What's directly in the scanned folder has a depth of 1.
 pub type Depth = Int where 1 <= it <= max_levels
 
-pub type Found = file(ByteCount) | folder | unreadable
+pub type Found =
+  | file(ByteCount)
+  | folder
+  // A folder that couldn't be read to its end. Listings from before `unmeasured` use it for both.
+  | unreadable
+  // Something whose size couldn't be found, and that isn't known to be a folder.
+  | unmeasured
+
+pub fn Found.is_unknown(self) -> Bool { self is :unreadable | :unmeasured }
 
 pub data Row { depth: Depth, name: Text, found: Found }
 
@@ -27,14 +35,14 @@ pub spec fn listed_bytes(rows: [Row]) -> Int {
 spec fn listed_files(rows: [Row]) -> Int { rows.count(row => row.found is :file(_)) }
 
 pub spec fn is_all_read(rows: [Row]) -> Bool {
-  every row in rows { row.found is not :unreadable }
+  every row in rows { row.found is :file(_) | :folder }
 }
 
 // The row is beside the one before it or further out, or is the first in that one's folder.
 spec fn has_a_folder(rows: [Row], at: Int) -> Bool {
   row = rows.get(at) else return true
   previous = rows.get(at - 1) else return row.depth == 1
-  row.depth <= previous.depth + if previous.found is :file(_) { 0 } else { 1 }
+  row.depth <= previous.depth + if previous.found is :folder | :unreadable { 1 } else { 0 }
 }
 
 // The folder whose rows begin at `start` hasn't ended before `end`.
@@ -75,7 +83,8 @@ spec fn is_node_of(node: Node, rows: [Row], at: Int) -> Bool {
     :file(bytes) => node.kind is :file and node.bytes == bytes
     :folder => node.kind is :folder and are_placed(node.children, rows, at + 1, row.depth + 1)
     :unreadable =>
-      node.kind is :unreadable and are_placed(node.children, rows, at + 1, row.depth + 1)
+      node.kind is :unreadable(true) and are_placed(node.children, rows, at + 1, row.depth + 1)
+    :unmeasured => node.kind is :unreadable(false) and node.children.is_empty()
   }
 }
 
@@ -110,7 +119,7 @@ fn read_folder(rows: [Row], start: Size, depth: Int) -> (List<Frozen<Node>>, Siz
   proved require if start == 0 {
     depth == 1
   } else {
-    rows[start - 1].depth == depth - 1 and rows[start - 1].found is not :file(_)
+    rows[start - 1].depth == depth - 1 and rows[start - 1].found is :folder | :unreadable
   }
 
   claim if fails { not is_sound(rows) }
@@ -153,10 +162,13 @@ fn read_folder(rows: [Row], start: Size, depth: Int) -> (List<Frozen<Node>>, Siz
     if row.found is :file(bytes) {
       nodes.push(Frozen.of(Node.file(row.name, bytes)))
       at += 1
+    } else if row.found is :unmeasured {
+      nodes.push(Frozen.of(Node.holding(row.name, :unreadable(is_folder: false), [])))
+      at += 1
     } else {
       (children, end) = read_folder(rows, at + 1, depth + 1)
       prove listed_bytes(rows[at + 1..end]) <= listed_bytes(rows)
-      kind: tree.Kind = if row.found is :unreadable { :unreadable } else { :folder }
+      kind: tree.Kind = if row.found is :folder { :folder } else { :unreadable(is_folder: true) }
       nodes.push(Frozen.of(Node.holding(row.name, kind, children)))
       at = end
     }

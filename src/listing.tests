@@ -14,14 +14,14 @@ test "a folder adds up its files, and lists the largest first" {
 test "the folders around an unreadable one are incomplete, and those beside it aren't" {
   top = tree_of("home/ann?/seen=5 home/bob/b=10")
   expect top.bytes == 15 and not top.is_complete and not find(top, "home").is_complete
-  expect find(top, "home/ann").kind is :unreadable and find(top, "home/bob").is_complete
+  expect find(top, "home/ann").kind is :unreadable(_) and find(top, "home/bob").is_complete
 }
 
 test "a listing is saved as JSON" {
-  expect listing_of("a/b=7 c?").encode()
+  expect listing_of("a/b=7 c? d=?").encode()
     == `{"folder":"/drive","scanned":"1970-01-01T00:00:00.000Z","rows":[`
       + `{"depth":1,"name":"a","found":"folder"},{"depth":2,"name":"b","found":{"file":7}},`
-      + `{"depth":1,"name":"c","found":"unreadable"}]}`
+      + `{"depth":1,"name":"c","found":"unreadable"},{"depth":1,"name":"d","found":"unmeasured"}]}`
 }
 
 test "a listing reads back as it was saved" (rows: List<Row>) {
@@ -68,6 +68,8 @@ test "rows that don't make a tree are refused" {
   below = Row { depth: 2, name: "b", found: :file(1) }
   expect with_rows([below]).to_tree() fails Damage.outside_any_folder("b")
   expect with_rows([file, below]).to_tree() fails Damage.outside_any_folder("b")
+  unmeasured = Row { ..file, found: :unmeasured }
+  expect with_rows([unmeasured, below]).to_tree() fails Damage.outside_any_folder("b")
   expect with_rows([file, file]).to_tree() fails Damage.listed_twice("a")
 }
 

@@ -127,7 +127,7 @@ fn scan_and_save(folder: Path, file: Path) {
   check_replaceable(file)
   scanned = scan_folder(folder)
   save_listing(scanned, file)
-  unreadable = scanned.rows.count(row => row.found is :unreadable)
+  unreadable = scanned.rows.count(row => row.found.is_unknown())
   if unreadable > 0 {
     io.print_error("treemap: couldn't read {unreadable.with_noun("item")}, saved as unknown")
   }

@@ -211,7 +211,7 @@ test "whichever disk call fails, a whole listing is left, and --save says which"
       expect result == CommandResult {}
     } else {
       expect result == CommandResult { stderr: "treemap: couldn't read 1 item, saved as unknown\n" }
-      expect rows.count(row => row.found is :unreadable) == 1
+      expect rows.count(row => row.found is :unreadable | :unmeasured) == 1
     }
   })
 }

@@ -45,7 +45,7 @@ fn paint_box(edit screen: Frame, block: Block, family: Size, level: Size, is_sel
   bright = Style { color: palette.ink, background }
 
   var frame = Frame.new((block.rect.width, block.rect.height))
-  filler = (if node.kind is :unreadable { "░" } else { " " }).repeat(frame.columns)
+  filler = (if node.kind is :unreadable(_) { "░" } else { " " }).repeat(frame.columns)
   for row in 0..frame.rows { frame.put(0, row, filler, faint) }
   if is_selected {
     draw_border(edit frame, :double, Style { ..bright, bold: true })

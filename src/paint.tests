@@ -31,7 +31,7 @@ fn bare_char(block: Block, is_selected: Bool, x: Int, y: Int) -> Char {
     return (if is_selected { "«═»" } else { "[ ]" }).char_list()[column]
   }
 
-  if column == 1 and row == 1 and block.node.kind is :unreadable { return '░' }
+  if column == 1 and row == 1 and block.node.kind is :unreadable(_) { return '░' }
   (if is_selected { "╔═╗║ ║╚═╝" } else { "┌─┐│ │└─┘" }).char_list()[3 * row + column]
 }
 

@@ -40,11 +40,11 @@ fn tint(node: Node, family: Size) -> Rgb {
 
   // What couldn't be read looks unknown, and so does a folder around it that wasn't seen to grow.
   claim (result == violet)
-    == (node.kind is :unreadable
+    == (node.kind is :unreadable(_)
       or (node.growth is some(change) and not change.is_exact and change.bytes <= 0))
 
   match growth.trend(node) {
-    _ if node.kind is :unreadable => violet
+    _ if node.kind is :unreadable(_) => violet
     some(:grew) => blend(amber, red, share_grown(node).sqrt())
     some(:shrank) => blue
     some(:unchanged) => slate

@@ -4,8 +4,9 @@ import ./growth
 import ./listing { Listing, Row }
 import ./tree { Node }
 
-// Reads a sketch such as "docs/a=10 docs/b=5 empty/ locked?". Each word is a file and its size, an
-// empty folder or an unreadable one. The words for one folder have to be next to each other.
+// Reads a sketch such as "docs/a=10 docs/b=? empty/ locked?". Each word is a file and its size,
+// which may be unknown, an empty folder or an unreadable one. The words for one folder have to be
+// next to each other.
 pub fn listing_of(sketch: Str) -> Listing {
   var rows = List<Row>(), previous = List<Str>()
   for word in sketch.words() {
@@ -16,7 +17,11 @@ pub fn listing_of(sketch: Str) -> Listing {
       found: listing.Found = if name.ends_with("?") {
         :unreadable
       } else if index == names.size - 1 and size is some(digits) {
-        :file(digits.to_int() else panic("not a size: {word}"))
+        if digits == "?" {
+          :unmeasured
+        } else {
+          :file(digits.to_int() else panic("not a size: {word}"))
+        }
       } else {
         :folder
       }
@@ -57,12 +62,13 @@ pub fn compared(before: Str, now: Str) -> Node { growth.compare(tree_of(now), tr
 pub fn random_sketch(edit rng: random.Rng, levels: Size, folder: Str = "") -> Text {
   var sketch = ""
   for name in ["a", "b", "c"] {
-    match rng.below(if levels > 1 { 12 } else { 6 }) {
+    match rng.below(if levels > 1 { 14 } else { 7 }) {
       0 | 1 => {}
       2..=4 => sketch.add("{folder}{name}={rng.below(10).pow(1 + rng.below(3))} ")
       5 => sketch.add("{folder}{name}? ")
+      6 => sketch.add("{folder}{name}=? ")
       kind => {
-        inner = "{folder}{name}{if kind == 6 { "?" } else { "" }}/"
+        inner = "{folder}{name}{if kind == 7 { "?" } else { "" }}/"
         sketch.add("{inner} {random_sketch(edit rng, levels - 1, inner)}")
       }
     }

@@ -63,9 +63,9 @@ fn Progress.mark_unreadable(edit self, entry: WalkEntry) {
 
 // Returns none if the file has been removed since its folder was listed.
 fn measure(entry: WalkEntry) -> Found? {
-  metadata = try (file_trees.metadata_of(entry) catch _ { return :unreadable })
+  metadata = try (file_trees.metadata_of(entry) catch _ { return :unmeasured })
 
   // If a folder has taken the file's place, the walk won't enter it.
   if metadata.kind is :folder { return :unreadable }
-  if ByteCount.of(metadata.size) is some(bytes) { :file(bytes) } else { :unreadable }
+  if ByteCount.of(metadata.size) is some(bytes) { :file(bytes) } else { :unmeasured }
 }

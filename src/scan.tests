@@ -27,7 +27,7 @@ test "what can't be read is marked, and the scan goes on" {
   file_details.chmod("top/closed", 0)
   file_details.chmod("top/names_only", 0o400)
   Fs.denied = ["top/refused"]
-  expect rows() == listing_of("closed? names_only/d? names_only/x? open/x=3 refused?").rows
+  expect rows() == listing_of("closed? names_only/d? names_only/x=? open/x=3 refused?").rows
 }
 
 test "an unreadable folder isn't mistaken for an earlier one with its name" {
@@ -98,6 +98,9 @@ test "a scan of any tree lists all that can be read, and marks the rest" (seed: 
     expected.push(row)
     if row.found is :file(bytes) {
       Fs.write_file(path, "x".repeat(bytes))
+    } else if row.found is :unmeasured {
+      Fs.write_file(path, "x")
+      Fs.denied.push(path)
     } else {
       Fs.folders[path] = true
       if row.found is :folder { folders.push(row.name) } else { Fs.denied.push(path) }

@@ -6,7 +6,8 @@ pub type Kind =
   | file
   | folder
   // Something that couldn't be read to its end. Its children are what was seen before that.
-  | unreadable
+  // `is_folder` is whether the scan knew it to be one.
+  | unreadable(is_folder: Bool)
   // Some of a folder's children, which are too small to draw one by one. It has no name.
   | gathered
 
@@ -31,7 +32,7 @@ pub type Node {
   claim if @kind is :file { @children.is_empty() } else { @bytes == total_bytes(@children) }
   claim @files == if @kind is :file { 1 } else { @children.sum(child => child.files) }
   // Whatever holds something unreadable is marked too.
-  claim @is_complete == (@kind is not :unreadable and @children.all(child => child.is_complete))
+  claim @is_complete == (@kind is not :unreadable(_) and @children.all(child => child.is_complete))
   claim if @growth is some(growth) and growth.is_exact { @is_complete }
 
 pub spec fn total_bytes(nodes: [Frozen<Node>]) -> Int { nodes.sum(node => node.bytes) }
@@ -76,7 +77,7 @@ pub fn Node.holding(name: Str, kind: Kind, take children: List<Frozen<Node>>) ->
     kind,
     bytes: add_up(children),
     files: children.sum(child => child.files),
-    is_complete: kind is not :unreadable and children.all(child => child.is_complete),
+    is_complete: kind is not :unreadable(_) and children.all(child => child.is_complete),
     children,
   }
 }
