@@ -1,6 +1,7 @@
 import file_details
 import random
 import system { FakeDisk }
+import unix
 import ./growth
 import ./labels
 import ./samples { all_nodes, listing_of, random_sketch }
@@ -28,6 +29,20 @@ test "what can't be read is marked, and the scan goes on" {
   file_details.chmod("top/names_only", 0o400)
   Fs.denied = ["top/refused"]
   expect rows() == listing_of("closed? names_only/d? names_only/x=? open/x=3 refused?").rows
+}
+
+test "if the disk doesn't say what an item is, it's only taken for a folder once it's seen to be" {
+  write_files(["closed/x", "file", "folder/x"])
+  file_details.chmod("top/closed", 0)
+  Fs.denied = ["top/file", "top/folder"]
+  kinds: [(Str, system.FileKind); 3] = [
+    ("closed", :unknown),
+    ("file", :unknown),
+    ("folder", :folder),
+  ]
+  entries = kinds.map(((name, kind)) => unix.Entry { name: name.bytes, kind })
+  for _ in 0..2 { FileInfo.read_folder.answer_next(:ok(entries)) }
+  expect rows() == listing_of("closed? file=? folder?").rows
 }
 
 test "an unreadable folder isn't mistaken for an earlier one with its name" {
