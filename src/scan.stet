@@ -2,6 +2,7 @@
 import file_trees { WalkEntry }
 import io
 import system
+import unix { FileInfo }
 import ./listing { Depth, Found, Listing, Row }
 import ./tree { ByteCount }
 
@@ -26,7 +27,8 @@ pub fn scan(path: Path, on_progress: fn(Size)) -> Listing {
 
 type Progress {
   rows: List<Row> = [],
-  open_folders: List<Size> = [],  // the row of the latest folder at each depth
+  open_folders: List<Size> = [],                      // the row of the latest folder at each depth
+  kindless_names: Map<Size?, Set<List<u8>>> = Map(),  // by their folder's row, or none for the top
 }
 
 fn Progress.visit(edit self, entry: WalkEntry) -> file_trees.WalkAction {
@@ -57,8 +59,19 @@ fn Progress.mark_unreadable(edit self, entry: WalkEntry) {
       and @rows[at].name == system.decode_file_name(entry.name) {
     @rows[at].found = :unreadable
   } else {
-    @add(entry, :unreadable)
+    @add(entry, if @is_kindless(entry) { :unmeasured } else { :unreadable })
   }
+}
+
+// Some disks list a name without its kind. If it can't be examined either, the walk fails on it as
+// it would on a folder, so only a second look at the list tells them apart.
+fn Progress.is_kindless(edit self, entry: WalkEntry) -> Bool {
+  @kindless_names
+    .get_or_insert_by(@open_folders.get(entry.depth - 2), () => {
+      :ok(items) = FileInfo.read_folder(entry.folder) else return Set()
+      Set.of(items.filter(item => item.kind is :unknown).map(item => copy item.name))
+    })
+    .has(entry.name)
 }
 
 // Returns none if the file has been removed since its folder was listed.
