@@ -66,12 +66,21 @@ fn Progress.mark_unreadable(edit self, entry: WalkEntry) {
 // Some disks list a name without its kind. If it can't be examined either, the walk fails on it as
 // it would on a folder, so only a second look at the list tells them apart.
 fn Progress.is_kindless(edit self, entry: WalkEntry) -> Bool {
-  @kindless_names
-    .get_or_insert_by(@open_folders.get(entry.depth - 2), () => {
-      :ok(items) = FileInfo.read_folder(entry.folder) else return Set()
-      Set.of(items.filter(item => item.kind is :unknown).map(item => copy item.name))
-    })
-    .has(entry.name)
+  folder_row = @open_folders.get(entry.depth - 2)
+  @kindless_names.get_or_insert_by(folder_row, () => list_kindless(entry.folder)).has(entry.name)
+}
+
+// `FileInfo.read_folder` won't do, since a real disk denies it in a folder that can only be listed.
+fn list_kindless(folder: system.OpenFile) -> Set<List<u8>> {
+  var names = Set<List<u8>>(), is_first = true
+  while FileInfo.read_names(folder, is_first) is :ok(items) and not items.is_empty() {
+    is_first = false
+    for item in items {
+      if item.kind is :unknown { _ = names.add(item.name) }
+    }
+  }
+
+  names
 }
 
 // Returns none if the file has been removed since its folder was listed.
