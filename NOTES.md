@@ -1,19 +1,7 @@
 # Notes
 
 ## Open questions
-- **What is "a saved listing"?** The spec names no format, so it's this program's own, written by
-  `--save`. The output of `du` or `find` isn't read: it can't say that a folder was unreadable.
-- **Which size is a file's size?** Its length, as `ls -l` shows it, and not its blocks on the disk.
-  So a sparse file counts in full, and a file with several hard links counts under each name. The
-  total can be more than the disk has in use.
-- **What does "most of the growth" mean when something else shrank?** Growth is net, and "most" is
-  more than half. Removals can leave the total so small that any folder has half of it, so a folder
-  also needs more than half the growth of each folder around it. If several branches qualify, the
-  jump follows the one that grew most. If the total didn't grow, it stays at the top and says so.
-  A rename looks like a removal and an addition, so the new name can get the blame.
-- **How much damage must a listing's reader notice?** A listing has no checksum. One that's cut
-  short or isn't a tree is refused, but a changed digit or name makes another valid listing, which
-  can show growth that never happened. A checksum would catch that, and refuse hand-edited ones.
+None.
 
 ## What must always hold
 1. The rectangles fill their parent. No cell is covered twice, left out or outside it.
@@ -27,8 +15,17 @@
 7. A saved listing shows what the scan saw, and can be opened again. One that's cut short or isn't
    a tree is refused.
 8. Saving never replaces a file of mine that isn't a listing.
+9. A listing that an earlier version opened still opens, with the same sizes and growth, even if
+   it's been indented or has its fields in another order.
 
 ## Other rules
+- A listing is in this program's own format, as `--save` writes it. The output of `du` isn't read.
+- A listing has no checksum, so one with a changed digit or name opens as it stands.
+- A file's size is its length, so sparse files and hard links count in full.
+- Growth is net, and items are matched by path.
+- "Most of the growth" is more than half that of each folder around it, the top included. If several
+  branches qualify, the jump follows the one that grew most. If the total didn't grow, it stays at
+  the top and says so.
 - A scan follows no link but PATH itself, and counts a link's own length. It enters mounted disks.
   A folder has no size of its own. Units are decimal, and times are in UTC.
 - A file that can't be measured is unknown. So is a folder 10,000 levels down, which isn't entered.

@@ -64,6 +64,19 @@ after, even notes that you've added.
 The file is judged again when the scan ends. What another program puts there after that, while the
 listing is being written, is still lost.
 
+## Limits
+- **It only opens its own listings,** and not the output of `du`. So you can only compare with a day
+  on which you ran `--save`.
+- **A file's size is its length.** A sparse file counts in full, and a file with hard links counts
+  under each name, so a total can be more than the disk has in use, or than deleting would free.
+- **A listing has no checksum.** One that's cut short or isn't a tree won't open, but a changed
+  digit or name goes unnoticed, and can show growth that never happened.
+- **Growth is net, and matched by path.** Removals hide as much growth, and if the total didn't
+  grow, the jump stays at the top. A rename or a move looks like a removal and an addition, so the
+  jump can blame the new name.
+- **A listing from an earlier version** shows a file that it couldn't measure with a folder's slash.
+  An earlier version can't open a new listing that has such a file.
+
 ## What's proved, and where each proof stops
 - **The rectangles** fill the map, and a folder with room has its contents fill the inside of its
   border. No cell is covered twice, left out or outside. Each rectangle, at any depth, is drawn on
@@ -94,14 +107,15 @@ listing is being written, is still lost.
   finished scan's listing. Its rows are checked on every save, as they are when it's opened. That
   the file then holds that listing, or else the last one whole, is only tested, with kills, power
   cuts and a failure of each disk call.
-- **A file that isn't a listing is kept.** Before the scan, and again before the save, an ordinary
+- **A file is judged before it's replaced.** Before the scan, and again before the save, an ordinary
   file at that path has been opened and judged to be empty or a listing. The judging itself, by the
   rule above, is only tested.
 
 ## What else is only tested
 - That areas are close to sizes and shapes are close to square, and which items are gathered.
-- The scan, including noticing what can't be read. Denied folders and failed calls are on a fake
-  disk.
+- The scan, including noticing what can't be read, and that just folders get a slash. Denied folders
+  and failed calls are on a fake disk.
+- That an indented or reordered listing opens, and the memory that it takes to refuse a file.
 - That borders and labels can be seen with 16 colors, and that the screen follows a resize.
 - The command line, including which listing is taken as the older, and the exit codes.
 
