@@ -11,18 +11,22 @@ None.
    ever reported as having shrunk.
 4. The jump lands on the deepest folder that explains most of the growth.
 5. I can get to every file with the arrows and by zooming.
-6. Looking at my files never changes them. Nothing is written but the listing that I ask for.
+6. Looking at my files never changes them. Nothing is written but the listing that I ask for,
+   so the list of changes writes no file.
 7. A saved listing shows what the scan saw, and can be opened again. One that's cut short or isn't
    a tree is refused.
 8. Saving never replaces a file of mine that isn't a listing.
 9. A listing that an earlier version opened still opens, with the same sizes and growth, even if
    it's been indented or has its fields in another order.
+10. The list of changes adds up. Every gain, loss and move is on exactly one line, and `grew` less
+    `shrank` is exactly the top's growth, in what both scans could read.
+11. What couldn't be read is never listed as having shrunk, been removed or moved.
 
 ## Other rules
 - A listing is in this program's own format, as `--save` writes it. The output of `du` isn't read.
 - A listing has no checksum, so one with a changed digit or name opens as it stands.
 - A file's size is its length, so sparse files and hard links count in full.
-- Growth is net, and items are matched by path.
+- On the map, growth is net and items are matched by path. Only the list of changes leaves out moves.
 - "Most of the growth" is more than half that of each folder around it, the top included. If several
   branches qualify, the jump follows the one that grew most. If the total didn't grow, it stays at
   the top and says so.
@@ -47,6 +51,20 @@ None.
 - If zooming into a gathered block would leave half of its bytes gathered again, it shows up to
   eight batches, in order of size. A map of under 32 cells has no room for that.
 - The arrows move among the outermost rectangles, to the one level with the selection's top left.
+- A file has moved if it's known to be gone from one path and known to be new at another, with the
+  same name and size. Where several match, as many as possible are paired, in order of path.
+- Leaving out moves, the net change of the files directly in a folder is its gain or its loss.
+- The list has `grew`, `shrank` and `moved`, which is counted where the files arrived. From the
+  deepest folder up, one gets a line if what's in and below it, and not yet on a line, is at least 5%
+  of the group. Lines go by size and then by path, and the rest is `elsewhere`. None has 0 bytes.
+- A folder that's `new` or `removed` has no lines inside it. Any other with one inside it is `rest`.
+- A folder that either scan couldn't wholly read has no `shrank` line, even if it was removed, and
+  the list then ends with `unknown`. A file that was seen in it can still be known to have moved.
+- Paths are ordered by their bytes, with a folder's final slash, and the top comes first.
+- The list's screen gives a total only for a group that has lines. It escapes names as `--report`
+  does, and the map's other keys do nothing there.
+- If files moved into the jump's folder from outside it, its line says how much, in 80 columns.
+- `--report` needs `--since`. It exits with 0 whatever it lists, and with 1 if it can't print it.
 - The map needs a terminal as both its input and its output. Alt and a key act as Esc and that key.
 - An older listing that's of another path, or is really the newer, is used with a warning.
 - `--save` replaces its file whole or not at all, and succeeds even if some items were unreadable.
