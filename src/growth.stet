@@ -3,8 +3,8 @@ import ./tree { Growth, Node }
 
 pub type Trend = grew | shrank | unchanged | unknown
 
-// What the older scan says about one path. `hidden` means that it couldn't read the folder above.
-pub type Earlier = seen(Frozen<Node>) | absent | hidden
+// What a scan says about one path. `hidden` means that it couldn't read the folder above.
+pub type Sighting = seen(Frozen<Node>) | absent | hidden
 
 spec fn holds_unreadable(node: Node) -> Bool {
   node.kind is :unreadable(_) or any child in node.children { holds_unreadable(child.value) }
@@ -34,7 +34,7 @@ proof fn incomplete_if_unreadable(node: Node) {
 }
 
 // `shown` is `now` with the right growth on it, and on every item at any depth below it.
-pub spec fn is_compared(shown: Node, now: Node, earlier: Earlier) -> Bool {
+pub spec fn is_compared(shown: Node, now: Node, earlier: Sighting) -> Bool {
   shown.name == now.name
     and shown.kind == now.kind
     and shown.bytes == now.bytes
@@ -47,7 +47,7 @@ pub spec fn is_compared(shown: Node, now: Node, earlier: Earlier) -> Bool {
     }
 }
 
-spec fn earlier_child(earlier: Earlier, name: Str) -> Earlier {
+spec fn earlier_child(earlier: Sighting, name: Str) -> Sighting {
   :seen(before) = earlier else return earlier
   if last_named(before.children, name) is some(child) { return :seen(child) }
   if before.kind is :unreadable(_) { :hidden } else { :absent }
@@ -60,7 +60,7 @@ spec fn last_named(nodes: [Frozen<Node>], name: Str) -> Frozen<Node>? {
 
 // Where both scans read everything, growth is the difference in size. Elsewhere it isn't exact, and
 // is what's known to have come less what's known to have gone.
-spec fn has_right_growth(shown: Node, now: Node, earlier: Earlier) -> Bool {
+spec fn has_right_growth(shown: Node, now: Node, earlier: Sighting) -> Bool {
   change = shown.growth else return false
   in_children = shown.children.sum(child => child.growth?.bytes else 0)
   match earlier {
@@ -92,7 +92,7 @@ pub fn compare(now: Node, take before: Node) -> Node {
   compare_node(now, :seen(Frozen.of(before)))
 }
 
-fn compare_node(now: Node, earlier: Earlier) -> Node {
+fn compare_node(now: Node, earlier: Sighting) -> Node {
   claim is_compared(result, now, earlier)
   claim result.bytes == now.bytes and result.is_complete == now.is_complete
 
@@ -118,7 +118,7 @@ fn compare_node(now: Node, earlier: Earlier) -> Node {
     invariant in_children <= tree.total_bytes(now.children[..at])
     invariant if earlier is :hidden { in_children == 0 }
 
-    child_earlier: Earlier = if by_name.get(child.name) is some(found) {
+    child_earlier: Sighting = if by_name.get(child.name) is some(found) {
       :seen(found)
     } else if earlier.lists_everything() {
       :absent
@@ -146,7 +146,7 @@ fn compare_node(now: Node, earlier: Earlier) -> Node {
   now.compared(growth, children)
 }
 
-fn Earlier.children_by_name(self) -> Map<Text, Frozen<Node>> {
+pub fn Sighting.children_by_name(self) -> Map<Text, Frozen<Node>> {
   claim every name: Text {
     match earlier_child(self, name) {
       :seen(child) => result.get(name) is some(found) and identical(found, child)
@@ -168,8 +168,8 @@ fn Earlier.children_by_name(self) -> Map<Text, Frozen<Node>> {
   by_name
 }
 
-// Returns whether an item that the older scan doesn't list here really wasn't here.
-fn Earlier.lists_everything(self) -> Bool {
+// Returns whether an item that the scan doesn't list here really wasn't here.
+pub fn Sighting.lists_everything(self) -> Bool {
   match self {
     :seen(node) => node.kind is not :unreadable(_)
     :absent => true
@@ -177,7 +177,7 @@ fn Earlier.lists_everything(self) -> Bool {
   }
 }
 
-fn Earlier.exact_bytes(self) -> Int? {
+pub fn Sighting.exact_bytes(self) -> Int? {
   match self {
     :seen(node) => if node.is_complete { node.bytes } else { none }
     :absent => 0
@@ -186,7 +186,7 @@ fn Earlier.exact_bytes(self) -> Int? {
 }
 
 // What an item has lost: the children that had no match, or the file whose place it took.
-fn Earlier.removed_bytes(self, now: Node) -> Int {
+fn Sighting.removed_bytes(self, now: Node) -> Int {
   claim if now.kind is not :unreadable(_) {
     result == if self is :seen(before) { known_gone(before.value, now) } else { 0 }
   }

@@ -1,0 +1,119 @@
+// Finds which files are known to have come, gone or changed size between two scans.
+import ./growth { Sighting }
+import ./tree { ByteCount, Node }
+
+// A folder is `kept` unless it's known to be new or gone.
+pub type Fate = kept | new | removed
+
+// A folder that either scan saw something in.
+pub data Folder {
+  name: Text,
+  parent: Size?,  // its place among the folders, or none for the top
+  fate: Fate,
+  is_read: Bool,  // neither scan missed anything at any depth in it
+  change: Int,    // the net change of the files directly in it
+}
+
+pub data File { folder: Size, name: Text, bytes: ByteCount }
+
+// Each list is in order of path, so a folder is followed by those inside it.
+pub data Difference { folders: List<Folder> = [], arrived: List<File> = [], gone: List<File> = [] }
+
+// A file and a folder that took each other's place are two items.
+type Item = arrived(ByteCount) | gone(ByteCount) | folder(now: Sighting, before: Sighting)
+
+// What may have changed directly in one folder. A folder's name has its slash, to sort as paths do.
+type Contents { items: List<(Text, Item)> = [], change: Int = 0 }
+
+pub fn between(now: Frozen<Node>, before: Frozen<Node>) -> Difference {
+  var difference = Difference {}
+  difference.add_folder("", none, :seen(now), :seen(before))
+  difference
+}
+
+fn Difference.add_folder(edit self, name: Str, parent: Size?, now: Sighting, before: Sighting) {
+  Contents { items, change } = contents_of(now, before)
+  folder = @folders.size
+  is_read = now.exact_bytes() is not none and before.exact_bytes() is not none
+  @folders.push(Folder { name, parent, fate: fate_of(now, before), is_read, change })
+  for (item_name, item) in take items {
+    match item {
+      :arrived(bytes) => @arrived.push(File { folder, name: item_name, bytes })
+      :gone(bytes) => @gone.push(File { folder, name: item_name, bytes })
+      :folder(is_now, was) => @add_folder(item_name[..item_name.size - 1], folder, is_now, was)
+    }
+  }
+}
+
+fn contents_of(now: Sighting, before: Sighting) -> Contents {
+  var contents = Contents {}, unmatched = before.children_by_name()
+  if now is :seen(folder) {
+    for child in folder.children {
+      was: Sighting = if unmatched.swap_remove(child.name) is some(found) {
+        :seen(found)
+      } else {
+        unlisted(before)
+      }
+
+      contents.add(child.name, :seen(child), was)
+    }
+  }
+
+  for name, child in unmatched { contents.add(name, unlisted(now), :seen(child)) }
+  contents.items.sort_by(item => item.0[..])
+  contents
+}
+
+fn Contents.add(edit self, name: Str, now: Sighting, before: Sighting) {
+  match (file_bytes(now), file_bytes(before)) {
+    (some(bytes), some(bytes_before)) => @change += bytes - bytes_before
+    (some(bytes), none) if is_no_file(before) => {
+      @change += bytes
+      @items.push((name, :arrived(bytes)))
+    }
+    (none, some(bytes)) if is_no_file(now) => {
+      @change -= bytes
+      @items.push((name, :gone(bytes)))
+    }
+    else => {}
+  }
+
+  if has_children(now) or has_children(before) { @items.push(("{name}/", :folder(now, before))) }
+}
+
+// What a scan says about a name that it doesn't list in this folder.
+fn unlisted(folder: Sighting) -> Sighting {
+  if folder.lists_everything() { :absent } else { :hidden }
+}
+
+fn file_bytes(sighting: Sighting) -> ByteCount? {
+  if sighting is :seen(node) and node.kind is :file { node.bytes } else { none }
+}
+
+fn has_children(sighting: Sighting) -> Bool {
+  sighting is :seen(node) and not node.children.is_empty()
+}
+
+// What couldn't be read may be a file, since older listings don't say.
+fn is_no_file(sighting: Sighting) -> Bool {
+  sighting is :absent or (sighting is :seen(node) and node.kind is :folder)
+}
+
+fn is_no_folder(sighting: Sighting) -> Bool {
+  sighting is :absent or (sighting is :seen(node) and node.kind is :file)
+}
+
+fn fate_of(now: Sighting, before: Sighting) -> Fate {
+  if is_no_folder(before) { :new } else if is_no_folder(now) { :removed } else { :kept }
+}
+
+// Returns the names that lead from the top to this folder.
+pub fn names_of(folders: [Folder], folder: Size) -> List<Text> {
+  var names = List<Text>(), at = folder
+  while folders[at].parent is some(parent) {
+    names.push(folders[at].name)
+    at = parent
+  }
+
+  names.reversed()
+}
