@@ -1,0 +1,49 @@
+// Guesses which files have moved, from their names and sizes.
+import ./difference { File, Folder }
+import ./tree { ByteCount }
+
+// `from` and `to` are places among a difference's folders.
+pub data Move { from: Size, to: Size, bytes: ByteCount }
+
+// Both lists are in order of path, which the sorts keep among files that match.
+pub fn pair(take gone: List<File>, take arrived: List<File>) -> List<Move> {
+  if gone.is_empty() or arrived.is_empty() { return [] }
+  gone.sort_by(file => likeness(file))
+  arrived.sort_by(file => likeness(file))
+
+  var moves = List<Move>(), next = 0
+  for file in arrived {
+    while next < gone.size and likeness(gone[next]) < likeness(file) { next += 1 }
+    if next < gone.size and likeness(gone[next]) == likeness(file) {
+      moves.push(Move { from: gone[next].folder, to: file.folder, bytes: file.bytes })
+      next += 1
+    }
+  }
+
+  moves
+}
+
+fn likeness(file: File) -> (Int, Str) { (file.bytes, file.name[..]) }
+
+// Returns each folder's gain, or its loss as a negative number, once the moves are left out.
+pub fn leave_out(moves: [Move], folders: [Folder]) -> List<Int> {
+  // A move neither makes bytes nor loses them.
+  claim result.size == folders.size and result.sum() == folders.sum(folder => folder.change)
+
+  var changes = folders.map(folder => folder.change)
+  for move in moves {
+    changes[move.from] += move.bytes
+    changes[move.to] -= move.bytes
+  }
+
+  changes
+}
+
+// Returns the bytes that moved directly into each folder.
+pub fn arrivals(moves: [Move], folder_count: Size) -> List<ByteCount> {
+  claim result.size == folder_count and result.sum() == moves.sum(move => move.bytes)
+
+  var bytes = List.filled(folder_count, ByteCount(0))
+  for move in moves { bytes[move.to] += move.bytes }
+  bytes
+}
