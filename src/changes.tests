@@ -1,4 +1,6 @@
-import ./samples { tree_of }
+import random
+import ./listing { Found }
+import ./samples { compared, listing_of, random_sketch, tree_of }
 
 fn changes_of(before: Str, now: Str) -> Changes {
   found = difference.between(Frozen.of(tree_of(now)), Frozen.of(tree_of(before)))
@@ -76,4 +78,166 @@ test "the largest sizes don't overflow" {
   expect listed("a/f={most}", "b/g={most}") == "grew {most} b/ new, shrank {most} a/ removed"
   expect listed("a/f={most} b/", "a/g={most - 1} b/f=1") == "grew 1 b/, shrank 1 a/"
   expect listed("a/f={most} b/g=0", "b/f={most}") == "moved {most} b/"
+}
+
+// The model follows the ticket's words, and works on whole paths. A folder's path has its final
+// slash, and the top's is empty.
+data Scan { found: Map<Text, Found> }
+
+fn Scan.new(sketch: Str) -> Scan {
+  var found = Map<Text, Found>(), names = List<Text>()
+  for row in listing_of(sketch).rows {
+    names.truncate(row.depth - 1)
+    names.push(row.name)
+    found[names.join("/")] = row.found
+  }
+
+  Scan { found }
+}
+
+fn Scan.size_of(self, path: Str) -> Int? {
+  if @found.get(path) is some(:file(bytes)) { bytes } else { none }
+}
+
+// It's marked unknown, or isn't listed in a folder that is.
+fn Scan.missed(self, path: Str) -> Bool {
+  if @found.get(path) is some(found) { return found.is_unknown() }
+  path.cut_last('/') is (above, some(_)) and @missed(above)
+}
+
+fn Scan.lacks_folder(self, folder: Str) -> Bool {
+  path = folder.trim_suffix("/")
+  path != "" and not @missed(path) and @found.get(path) is not some(:folder)
+}
+
+fn Scan.read_all_of(self, folder: Str) -> Bool {
+  not @missed(folder.trim_suffix("/"))
+    and not @found.any((path, found) => path.starts_with(folder) and found.is_unknown())
+}
+
+// Returns the files that the other scan is known not to have, in order of path.
+fn Scan.files_not_in(self, other: Scan) -> List<Text> {
+  @found.keys().sorted().filter(path => {
+    @size_of(path) is not none and other.size_of(path) is none and not other.missed(path)
+  })
+}
+
+fn folder_of(path: Str) -> Text {
+  if path.cut_last('/') is (above, some(_)) { "{above}/" } else { "" }
+}
+
+fn name_of(path: Str) -> Str { path[folder_of(path).size..] }
+
+fn modeled(before: Scan, now: Scan) -> Text {
+  var gone = before.files_not_in(now), net = Map<Text, Int>(), moved = Map<Text, Int>()
+  for path in now.files_not_in(before) {
+    bytes = now.size_of(path) else panic("it's a file")
+    source = gone.find_where(was => name_of(was) == name_of(path) and before.size_of(was) == bytes)
+    if source is some(at) {
+      _ = gone.remove(at)
+      moved.get_or_insert(folder_of(path), 0) += bytes
+    } else {
+      net.get_or_insert(folder_of(path), 0) += bytes
+    }
+  }
+
+  for path in gone {
+    net.get_or_insert(folder_of(path), 0) -= before.size_of(path) else panic("it's a file")
+  }
+
+  for path, _ in now.found {
+    if now.size_of(path) is some(bytes) and before.size_of(path) is some(was) {
+      net.get_or_insert(folder_of(path), 0) += bytes - was
+    }
+  }
+
+  var lines = modeled_group("grew", net.map((path, n) => (copy path, max(n, 0))), before, now)
+    + modeled_group("shrank", net.map((path, n) => (copy path, max(-n, 0))), before, now)
+    + modeled_group("moved", moved.map((path, n) => (copy path, n)), before, now)
+
+  if not before.read_all_of("") or not now.read_all_of("") { lines.push("unknown") }
+  lines.join(", ")
+}
+
+fn modeled_group(
+  group: Str,
+  take amounts: List<(Text, Int)>,
+  before: Scan,
+  now: Scan,
+) -> List<Text> {
+  total = amounts.sum(amount => amount.1)
+  folders = Set.of((before.found.keys() + now.found.keys()).map(path => folder_of(path))).keys()
+  var lines = List<(Int, Text, Text)>()
+  for folder in folders.sorted_by(path => -path.count("/")) {
+    above = folder_of(folder.trim_suffix("/"))
+    if before.lacks_folder(above) or now.lacks_folder(above) { continue }
+    if group == "shrank" and not (before.read_all_of(folder) and now.read_all_of(folder)) {
+      continue
+    }
+
+    bytes = amounts.sum(amount => if amount.0.starts_with(folder) { amount.1 } else { 0 })
+    if bytes == 0 or 100 * bytes < 5 * total { continue }
+    amounts.retain(amount => not amount.0.starts_with(folder))
+    mark = if before.lacks_folder(folder) {
+      " new"
+    } else if now.lacks_folder(folder) {
+      " removed"
+    } else if lines.any(line => line.1.starts_with(folder)) {
+      " rest"
+    } else {
+      ""
+    }
+
+    lines.push((-bytes, folder, mark))
+  }
+
+  left_over = amounts.sum(amount => amount.1)
+  var texts = lines.sorted().map(((bytes, folder, mark)) => {
+    "{group} {-bytes} {if folder == "" { "./" } else { folder }}{mark}"
+  })
+
+  if left_over > 0 { texts.push("{group} {left_over} elsewhere") }
+  texts
+}
+
+// Two scans, which may have few sizes, so that many files move, and may be wholly read.
+fn random_scans(seed: u64) -> (Text, Text) {
+  var rng = random.new(seed)
+  has_few_sizes = rng.below(2) == 0
+  var sketches = List<Text>()
+  for _ in 0..2 {
+    is_read = rng.below(2) == 0
+    words = random_sketch(edit rng, 4).words().map(word => match word.cut('=') {
+      (path, some(size)) if has_few_sizes and size != "?" => "{path}={7 * rng.below(3)}"
+      else => copy word
+    })
+
+    // One name sorts differently with its slash.
+    sketch = words.join(" ").replace("c", "a-")
+    sketches.push(if is_read { sketch.replace("=?", "=7").replace("?", "") } else { sketch })
+  }
+
+  (sketches[0], sketches[1])
+}
+
+test "the list is the model's" (seed: u64) {
+  (before, now) = random_scans(seed)
+  expect listed(before, now) == modeled(Scan(before), Scan(now))
+}
+
+test "what grew less what shrank is the top's growth, and moves go both ways" (seed: u64) {
+  (before, now) = random_scans(seed)
+  changes = changes_of(before, now)
+  expect changes.total(:grew) - changes.total(:shrank) == compared(before, now).growth?.bytes
+  expect changes.total(:moved) == changes_of(now, before).total(:moved)
+}
+
+test "locking any folder loses nothing, and a copy of it isn't a move" (seed: u64) {
+  var rng = random.new(seed)
+  (inside, _) = random_scans(seed)
+  above = ["", "x/", "x/y/"][rng.below(3)]
+  before = inside.words().map(word => "{above}locked/{word}").join(" ") + " {above}locked/"
+  expect listed(before, "{above}locked?") == "unknown"
+  expect listed("{above}locked?", before) == "unknown"
+  expect changes_of(before, "{above}locked? {inside}").lines.all(line => line.group is :grew)
 }
