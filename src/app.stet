@@ -1,6 +1,9 @@
 // What the user is looking at. This module knows nothing about the terminal.
+import ./changes { Changes }
 import ./culprit
+import ./difference
 import ./growth
+import ./moves
 import ./rect { Direction, Rect }
 import ./tiles { Block }
 import ./tree { Node }
@@ -9,7 +12,7 @@ import ./tree { Node }
 pub data Snapshot { top: Node, scanned: Moment }
 
 // `warning` is a reason to think that the wrong listings are being compared.
-pub data Comparison { since: Moment, warning: Text? }
+pub data Comparison { since: Moment, warning: Text?, changes: Frozen<Changes> }
 
 pub type App {
   pub readonly comparison: Comparison? = none,
@@ -53,7 +56,14 @@ pub fn App.comparing(now: Snapshot, take older: Snapshot) -> App {
   claim result.comparison?.since == (old older).scanned
   claim is_at_culprit(result)
 
-  comparison = Comparison { since: older.scanned, warning: mismatch(now, older) }
+  found = difference.between(Frozen.of(now.top), Frozen.of(older.top))
+  moved = moves.pair(take found.gone, take found.arrived)
+  comparison = Comparison {
+    since: older.scanned,
+    warning: mismatch(now, older),
+    changes: Frozen.of(Changes.of(found.folders, moved)),
+  }
+
   var app = App { ..App.new(growth.compare(now.top, take older.top)), comparison }
   app.jump_to_growth()
   app

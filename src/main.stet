@@ -1,4 +1,4 @@
-// treemap PATH [--since FILE | --save FILE]
+// treemap PATH [--since FILE [--report] | --save FILE]
 //
 // Shows a folder, or a saved listing of one, as nested rectangles that are sized by bytes.
 import cli
@@ -9,6 +9,7 @@ import extra/term_ui as ui
 import ./app { App, Snapshot }
 import ./beginning { Beginning, Verdict }
 import ./listing { Listing }
+import ./report
 import ./scan
 import ./tree
 import ./view
@@ -18,10 +19,13 @@ data Options {
   path: cli.File,
   since: cli.File?,  // color the growth since this older listing
   save: cli.File?,   // scan the folder, write its listing to FILE and exit
-} where since is none or save is none, "--save shows no map, so it can't be used with --since"
+  report: Bool,      // print the list of changes since the older listing and exit
+}
+  where since is none or save is none, "--save shows no map, so it can't be used with --since",
+    since is not none or not report, "--report needs --since"
 
 Options is cli.Cli {
-  path as "PATH", since as "--since FILE", save as "--save FILE"
+  path as "PATH", since as "--since FILE", save as "--save FILE", report as "--report"
 }
 
 // Nothing is written but the listing that the user asks for.
@@ -183,10 +187,23 @@ fn snapshot_of(opened: Listing) -> Snapshot {
 
 fn load(path: Path, since: Path?) -> App {
   older_file = since else return App.new(snapshot_of(open(path)).top)
+  compare(path, older_file)
+}
 
+fn compare(path: Path, older_file: Path) -> App {
   // A mistake in this one is found before the scan, which may be long.
   older = snapshot_of(read_listing(older_file))
   App.comparing(snapshot_of(open(path)), older)
+}
+
+fn print_report(path: Path, older_file: Path) {
+  claim never uses files except [files.read]
+
+  comparison = compare(path, older_file).comparison else panic("it was just compared")
+  if comparison.warning is some(warning) { io.print_error("treemap: {report.escape(warning)}") }
+  io.write_stdout(report.text(comparison.changes.value)) catch e {
+    fail Failure { message: "can't print the report: {e}" }
+  }
 }
 
 fn run(options: Options) -> u8 {
@@ -208,6 +225,11 @@ fn run(options: Options) -> u8 {
 
   if options.save is some(file) {
     scan_and_save(options.path.path(), file.path())
+    return 0
+  }
+
+  if options.report and options.since is some(older_file) {
+    print_report(options.path.path(), older_file.path())
     return 0
   }
 

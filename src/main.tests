@@ -427,3 +427,56 @@ test "a file that can no longer be measured hasn't shrunk, and nor has its folde
     expect screen(process).contains("UTC unknown")
   })
 }
+
+test "--report needs no terminal, writes no file and blames nothing that it can't read"
+    with scenarios {
+  scenarios.run(main, autostart: false, () => {
+    write_file("drive/hr/pay.xls", "x".repeat(800))
+    write_file("drive/pub/pay.xls", "x".repeat(800))
+    expect run_command("drive --save old.json") == CommandResult {}
+    older = Listing.decode(read_file("old.json") else panic("it was saved"))
+    rows = listing_of("hr/pay.xls=800 pub/x.log=300 t.tmp=200").rows
+    write_file("old.json", Listing { ..older, rows }.encode())
+    main_host().edit_disk(disk => { disk.denied = ["drive/hr"] })
+    before = changes_tried()
+    expect run_command("drive --since old.json --report")
+      == CommandResult { stdout: "grew\t500\tpub/\nshrank\t200\telsewhere\nunknown\n" }
+    expect changes_tried() == before
+  })
+}
+
+test "--report prints nothing for no change, and one line for a name with a newline"
+    with scenarios {
+  scenarios.run(main, autostart: false, () => {
+    write_drive()
+    expect run_command("drive --save a.json") == CommandResult {}
+    expect run_command("a.json --since a.json --report") == CommandResult {}
+    write_file("drive/two\nlines/f", "x".repeat(10))
+    expect run_command("drive --since a.json --report")
+      == CommandResult { stdout: "grew\t10\ttwo\\nlines/\tnew\n" }
+  })
+}
+
+test "--report needs --since, and a listing after it" with scenarios {
+  scenarios.run(main, autostart: false, () => {
+    write_drive()
+    for arguments in ["", "--save a.json", "--since b.json --save a.json"] {
+      result = run_command("drive --report {arguments}".trim())
+      expect result.exit_code == 2 and result.stdout == "" and result.stderr.contains("--since")
+    }
+
+    missing = run_command("drive --since a.json --report")
+    expect missing.exit_code == 1 and missing.stdout == "" and read_file("a.json") is none
+  })
+}
+
+test "--report warns of a mismatched listing on standard error" with scenarios {
+  scenarios.run(main, autostart: false, () => {
+    write_file("new.json", listing_of("a=3").encode())
+    write_file("old.json", Listing { ..listing_of("a=1"), folder: "/x\ny" }.encode())
+    expect run_command("new.json --since old.json --report") == CommandResult {
+      stdout: "grew\t2\t./\n",
+      stderr: "treemap: The --since listing is of /x\\ny\n",
+    }
+  })
+}
