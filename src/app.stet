@@ -23,6 +23,9 @@ pub type App {
   // The selection is kept by name, because a resize changes what's gathered.
   selected_name: Text?,
   pub readonly has_just_jumped: Bool = false,
+  // The list of changes covers the map, which stays as it was.
+  pub readonly is_list_open: Bool = false,
+  pub readonly chosen_line: Size = 0,
 }
   claim not @trail.is_empty()
   claim tiles.shows(@blocks.value, @trail[@trail.size - 1], @area)
@@ -120,10 +123,38 @@ pub fn App.jump_to_growth(edit self) {
 
   if @comparison is none { return }
   top = @trail[0]
-  trail = culprit.find(top) else [top]
+  @show_growth_in(culprit.find(top) else [top])
+  @has_just_jumped = true
+}
+
+pub fn App.open_list(edit self) { @is_list_open = @comparison is not none }
+
+pub fn App.close_list(edit self) { @is_list_open = false }
+
+pub fn App.choose_line(edit self, line: Size) { @chosen_line = line }
+
+// Closes the list, and zooms to the chosen line's folder, or to the one that held it.
+pub fn App.show_chosen_line(edit self) {
+  comparison = @comparison else return
+  var trail: List<Frozen<Node>> = [@trail[0]]
+  if comparison.changes.lines.get(@chosen_line)?.place is some(:folder(names, mark)) {
+    for name in if mark == :removed { names[..names.size - 1] } else { names[..] } {
+      folder = trail[trail.size - 1].children.first_where(child => child.name == name)
+      trail.push(folder else panic("a folder that isn't removed is on the map"))
+    }
+  }
+
+  @show_growth_in(trail)
+  @has_just_jumped = false
+  @is_list_open = false
+}
+
+// Zooms to the trail's last folder, and selects what grew most there.
+fn App.show_growth_in(edit self, take trail: List<Frozen<Node>>) {
+  proved require not trail.is_empty() and identical(trail[0], @trail[0])
+
   grew_most = trail[trail.size - 1].children.max_by(child => culprit.grown(child.value))?.name
   @go_to(trail, grew_most)
-  @has_just_jumped = true
 }
 
 // Keeps this many levels of the trail, and selects the way back in.

@@ -96,3 +96,22 @@ test "whatever the user does, a block is selected and the blocks add up" (steps:
     expect app.blocks.value.sum(block => block.node.bytes) == app.current().bytes
   }
 }
+
+test "every line of the list leads to a folder on the map" (seed: u64) {
+  var rng = random.new(seed)
+  now = Snapshot { top: tree_of(random_sketch(edit rng, 4)), scanned: Moment.epoch() }
+  var app = App.comparing(now, Snapshot { ..now, top: tree_of(random_sketch(edit rng, 4)) })
+  app.resize(80, 20)
+  lines = (app.comparison else panic("it was just compared")).changes.lines
+  for at, line in copy lines {
+    app.choose_line(at)
+    app.show_chosen_line()
+    reached = app.trail[1..].map(node => copy node.name)
+    expect app.current().kind is not :file and app.selected() is not none
+    expect match line.place {
+      :elsewhere => reached.is_empty()
+      :folder(names, some(:removed)) => reached == names[..names.size - 1]
+      :folder(names, _) => reached == names
+    }
+  }
+}

@@ -253,8 +253,8 @@ test "a key that comes straight after Esc isn't lost" with scenarios {
   })
 }
 
-// The arrows, Enter, Esc, Backspace, t and g.
-const keys = ["\x1b[A", "\x1b[B", "\x1b[C", "\x1b[D", "\r", "\x1b", "\x7f", "t", "g"]
+// The arrows, Enter, Esc, Backspace, t, g and c.
+const keys = ["\x1b[A", "\x1b[B", "\x1b[C", "\x1b[D", "\r", "\x1b", "\x7f", "t", "g", "c"]
 
 // Starts in docs/, and types each burst after a pause.
 fn screen_after(bursts: [Str]) -> Text {
@@ -277,6 +277,19 @@ test "two keys do the same whether they come together or apart" with scenarios {
       listing_of("home/docs/a=30 home/docs/b=20 home/c=9 x=50 y=40 z=30").encode(),
     )
     expect screen_after([first + second]) == screen_after([first, second])
+  })
+}
+
+test "the list takes keys that come together, writes no file, and q quits from it" with scenarios {
+  scenarios.run(main, autostart: false, () => {
+    write_file("old.json", listing_of("").encode())
+    write_file("new.json", listing_of("a/x=30 b/y=20 c/z=9").encode())
+    before = changes_tried()
+    process = start_and_wait("new.json --since old.json", "c changes")
+    expect press(process, "c\x1b[B\r").starts_with("/drive/b/ ")
+    expect press(process, "c\x1b[B\x1bc\r").starts_with("/drive/c/ ")
+    process.type_text("cq")
+    expect process.wait_for_exit(1s) == 0 and changes_tried() == before
   })
 }
 

@@ -3,11 +3,24 @@ import extra/term_ui as ui
 import extra/tui { Style }
 import ./app { App }
 import ./labels
+import ./list_view
 import ./paint
+import ./tree { Node }
 
 pub fn show(edit app: App) {
-  header(app)
+  header(if app.is_list_open { app.trail[..1] } else { app.trail[..] })
   if app.comparison?.warning is some(warning) { ui.label(warning, style: Style { color: :yellow }) }
+  if app.is_list_open and app.comparison is some(comparison) {
+    changes = copy comparison.changes
+    list_view.show(edit app, changes.value)
+  } else {
+    show_map(edit app)
+  }
+
+  if ui.is_pressed(:char('q')) { ui.quit() }
+}
+
+fn show_map(edit app: App) {
   ui.with_size((columns, rows) => {
     app.resize(columns, rows)
     ui.canvas((edit frame) => paint.paint_map(edit frame, app.blocks.value, app.selected()))
@@ -28,13 +41,13 @@ fn handle_keys(edit app: App) {
   if ui.is_pressed(:escape) or ui.is_pressed(:backspace) { app.zoom_out() }
   if ui.is_pressed(:char('t')) { app.zoom_to_top() }
   if ui.is_pressed(:char('g')) { app.jump_to_growth() }
-  if ui.is_pressed(:char('q')) { ui.quit() }
+  if ui.is_pressed(:char('c')) { app.open_list() }
 }
 
-fn header(app: App) {
+fn header(trail: [Frozen<Node>]) {
   ui.row(gap: 2, style: Style { bold: true }, () => {
-    ui.with_size(height: :fixed(1), (columns, _) => ui.label(labels.path_of(app.trail, columns)))
-    ui.label(labels.figures(app.current().value).join("  "))
+    ui.with_size(height: :fixed(1), (columns, _) => ui.label(labels.path_of(trail, columns)))
+    ui.label(labels.figures(trail[trail.size - 1].value).join("  "))
   })
 }
 
@@ -57,8 +70,8 @@ fn change_line(app: App, since: Moment) {
 }
 
 fn key_help(app: App) {
-  jump = if app.comparison is none { "" } else { "g growth  " }
-  ui.label("←↑↓→ move  enter zoom in  esc zoom out  t top  {jump}q quit", style: Style {
+  compare = if app.comparison is none { "" } else { "g growth  c changes  " }
+  ui.label("←↑↓→ move  enter zoom in  esc zoom out  t top  {compare}q quit", style: Style {
     dim: true,
   })
 }

@@ -217,3 +217,92 @@ test "the count of small items is never cut short" {
   expect [15, 14, 8, 3].map(columns => labels.title(block, columns)).join("|")
     == "120 small items|120 small|×120|…"
 }
+
+fn a_real_week() -> App {
+  comparing(
+    "video/raw/ home/ann/big=900000000 logs/app.log=1 docs/n.txt=1 old/x/a=2000 tmp/f=50 hr?",
+    "video/raw/c.mov=700000000 home/ann/big=900000000 home/ann/d.iso=650000000 "
+      + "logs/app.log=600000001 docs/n.txt=10000001 tmp/ keep/f=50 hr?",
+  )
+}
+
+fn shown(app: App, keys: Str) -> Text { render(app, keys, (80, 24)).text() }
+
+fn chosen(app: App, keys: Str, size: (Int, Int) = (80, 24)) -> Text {
+  ui.highlighted_text(render(app, keys, size)).words().list().join(" ")
+}
+
+test "c shows each group's total, and each line's amount, share, path and mark" {
+  expect shown(a_real_week(), "").contains("t top  g growth  c changes  q quit")
+  expect render(a_real_week(), "c", (80, 11)).text().lines().map(line => line.trim_end()).join("\n")
+    == """
+      /drive/                                                        ≥2.9 GB  +2.0 GB?
+      grew 2.0 GB   shrank 2.0 kB   moved 50 B
+      grew     700.0 MB   36%  video/raw/
+      grew     650.0 MB   33%  home/ann/
+      grew     600.0 MB   31%  logs/
+      grew      10.0 MB    1%  elsewhere
+      shrank     2.0 kB  100%  old/  removed
+      moved        50 B  100%  keep/  new
+      unknown  A scan couldn't read everything, so some changes may be missing
+
+      ↑↓ choose  enter show on the map  esc or c back  q quit
+      """
+}
+
+test "Enter shows a line's folder with what grew most selected, and the list remembers the line" {
+  map = shown(a_real_week(), "c{down}\r")
+  expect map.starts_with("/drive/home/ann/ ") and map.contains("Grew by 650.0 MB since")
+  expect chosen(a_real_week(), "c{down}\r") == "▲d.iso"
+  expect chosen(a_real_week(), "c{down}\rc") == "grew 650.0 MB 33% home/ann/"
+  expect shown(a_real_week(), "c{down}\r\x7f").starts_with("/drive/home/ ")
+}
+
+test "Enter shows the top for elsewhere and unknown, and what held a removed folder" {
+  expect shown(a_real_week(), "c\rc{down.repeat(each(3, 4, 6))}\r").starts_with("/drive/ ")
+  cleared =
+    comparing("old/x/a=2000000000 old/y/b=1000000000 logs/app.log=1", "logs/app.log=500000001")
+  expect shown(cleared, "c\rc{down}\r").starts_with("/drive/ ")
+  expect shown(comparing("a/b/x=5", each("a/", "a/b=0")), "c\r").starts_with("/drive/a/ ")
+}
+
+test "Esc and c return to the map as it was, whatever was typed in the list" {
+  app = comparing("b/z=1", "a/x=50 a/y=40 b/z=9")
+  keys = each("", right, "t{right}")
+  expect shown(app, "{keys}c{down}{left}tg\x7f{each("c", "\x1b")}") == shown(app, keys)
+}
+
+test "the list scrolls to the chosen line, and stops at its ends" {
+  app = comparing("", List.filled_by(15, index => "d{index}/f={100 - index}").join(" "))
+  expect chosen(app, "c{down.repeat(20)}", (80, 8)) == "grew 86 B 6% d14/ new"
+  expect chosen(app, "c{down.repeat(12)}\rc", (80, 8)) == "grew 88 B 6% d12/ new"
+  expect chosen(app, "c{down.repeat(12)}{up.repeat(20)}", (80, 8)) == "grew 100 B 7% d0/ new"
+}
+
+// The last column is kept for the scroll bar.
+test "a long path in the list loses its start, and keeps its mark" {
+  deep = comparing("the_first_name/second/", "the_first_name/second/third/f=1")
+  expect chosen(deep, "c", (49, 8)) == "grew 1 B 100% …ame/second/third/ new"
+  wide = comparing("", "{"漢".repeat(40)}\x1b/f=1")
+  expect chosen(wide, "c", (49, 8)) == `grew 1 B 100% …漢漢漢漢漢漢\x1b/ new`
+}
+
+test "the list can be drawn at any size" (columns: u8, rows: u8) {
+  size = (Int(columns % 100), Int(rows % 14))
+  expect render(a_real_week(), "c{down}", size).runs().all(row => tui.row_width(row) <= size.0)
+}
+
+test "a line with a tiny share doesn't say 0%" {
+  expect chosen(comparing("", "a/f=999 g=1"), "c{down}") == "grew 1 B <1% elsewhere"
+}
+
+test "an empty list says so, and Enter does nothing there" {
+  app = comparing("a/x=5", "a/x=5")
+  expect shown(app, "c").contains("No changes") and shown(app, "c{down}\r") == shown(app, "c")
+  expect shown(app, "cc") == shown(app, "")
+}
+
+test "c does nothing without an older listing" {
+  expect shown(app_for(drive), "c{right}") == shown(app_for(drive), right)
+  expect not shown(app_for(drive), "").contains("changes")
+}
