@@ -12,7 +12,12 @@ import ./tree { Node }
 pub data Snapshot { top: Node, scanned: Moment }
 
 // `warning` is a reason to think that the wrong listings are being compared.
-pub data Comparison { since: Moment, warning: Text?, changes: Frozen<Changes> }
+pub data Comparison {
+  since: Moment,
+  warning: Text?,
+  changes: Frozen<Changes>,
+  moved_in: Int,  // the bytes that moved into the jump's folder from outside it
+}
 
 pub type App {
   pub readonly comparison: Comparison? = none,
@@ -61,13 +66,16 @@ pub fn App.comparing(now: Snapshot, take older: Snapshot) -> App {
 
   found = difference.between(Frozen.of(now.top), Frozen.of(older.top))
   moved = moves.pair(take found.gone, take found.arrived)
-  comparison = Comparison {
+  warning = mismatch(now, older)
+  var app = App.new(growth.compare(now.top, take older.top))
+  landing = culprit.find(app.trail[0]) else [app.trail[0]]
+  app.comparison = Comparison {
     since: older.scanned,
-    warning: mismatch(now, older),
+    warning,
     changes: Frozen.of(Changes.of(found.folders, moved)),
+    moved_in: moves.bytes_into(moved, found.folders, landing[1..].map(node => copy node.name)),
   }
 
-  var app = App { ..App.new(growth.compare(now.top, take older.top)), comparison }
   app.jump_to_growth()
   app
 }

@@ -117,3 +117,23 @@ pub fn names_of(folders: [Folder], folder: Size) -> List<Text> {
 
   names.reversed()
 }
+
+// Returns the folder that these names lead to, or none if neither scan saw anything in it.
+pub fn find(folders: [Folder], names: [Text]) -> Size? {
+  var found: Size = 0, depth = 0
+  for at, folder in folders {
+    if depth < names.size and folder.parent == found and folder.name == names[depth] {
+      found = at
+      depth += 1
+    }
+  }
+
+  if depth == names.size { found } else { none }
+}
+
+// Returns where the folders that are inside this one end.
+pub fn end_of(folders: [Folder], folder: Size) -> Size {
+  var end = folder + 1
+  while end < folders.size and folders[end].parent is some(parent) and parent >= folder { end += 1 }
+  end
+}

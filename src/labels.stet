@@ -133,18 +133,25 @@ pub fn change_text(node: Node, since: Moment) -> Text {
   }
 }
 
-// Says why the jump ended at the last folder of this trail.
-pub fn jump_text(trail: [Frozen<Node>]) -> Text {
+// Says why the jump ended at the last folder of this trail, and how much was moved into that from
+// outside it. To leave room for that in 80 columns, the reason is then shorter.
+pub fn jump_text(trail: [Frozen<Node>], moved_in: Int) -> Text {
   total = culprit.grown(trail[0].value)
   here = culprit.grown(trail[trail.size - 1].value)
   scope = if trail[0].growth?.is_exact == true { "" } else { " seen" }
   if total <= 0 { return "No net growth{scope}, so there's nothing to jump to" }
   whole = "the {size_text(total)} of growth{scope}"
   if trail.size == 1 { return "No folder in here explains most of {whole}" }
+  moved = "{size_text(moved_in)} was moved in: press c"
   if here > total {
+    if moved_in > 0 {
+      return "Grew by {size_text(here)}, against {size_text(total)}{scope} overall. {moved}"
+    }
+
     return "This folder grew by {size_text(here)}, more than {whole} overall"
   }
 
   percent = here.mul_div(100, total, :half_even) else panic("it's at most 100")
+  if moved_in > 0 { return "Explains {percent}% of {whole}. {moved}" }
   "This folder explains {percent}% of {whole}"
 }

@@ -47,3 +47,14 @@ pub fn arrivals(moves: [Move], folder_count: Size) -> List<ByteCount> {
   for move in moves { bytes[move.to] += move.bytes }
   bytes
 }
+
+// Returns the bytes that moved into the folder with these names, at any depth, from outside it.
+pub fn bytes_into(moves: [Move], folders: [Folder], names: [Text]) -> Int {
+  first = difference.find(folders, names) else return 0
+  end = difference.end_of(folders, first)
+  moves.sum(move => if first <= move.to < end and not (first <= move.from < end) {
+    move.bytes
+  } else {
+    0
+  })
+}

@@ -34,3 +34,14 @@ test "a move is left out at both ends, and counted where it arrived" {
   moves = pair(found.gone, found.arrived)
   expect leave_out(moves, found.folders) == [0, -2, 1] and arrivals(moves, 3) == [0, 0, 5]
 }
+
+test "what moved within a folder, or out of it, didn't move into it" {
+  found = difference.between(
+    Frozen.of(tree_of("a/b/c/in=1 a/b/c/within=300 a/b/near=20 a/b-/out=4000 b/beside=50000")),
+    Frozen.of(tree_of("a/near=20 a/b/within=300 a/b/out=4000 z/in=1 z/beside=50000")),
+  )
+
+  moves = pair(found.gone, found.arrived)
+  paths: List<List<Text>> = [[], ["a"], ["a", "b"], ["a", "b", "c"], ["b"], ["z"], ["a", "c"]]
+  expect paths.map(names => bytes_into(moves, found.folders, names)) == [0, 1, 21, 301, 50000, 0, 0]
+}

@@ -1,7 +1,7 @@
 // What the screen shows, and what each key does.
 import extra/term_ui as ui
 import extra/tui { Style }
-import ./app { App }
+import ./app { App, Comparison }
 import ./labels
 import ./list_view
 import ./paint
@@ -27,7 +27,7 @@ fn show_map(edit app: App) {
   })
 
   selection_line(app)
-  if app.comparison is some(comparison) { change_line(app, comparison.since) }
+  if app.comparison is some(comparison) { change_line(app, comparison) }
   key_help(app)
   handle_keys(edit app)
 }
@@ -60,13 +60,14 @@ fn selection_line(app: App) {
   })
 }
 
-fn change_line(app: App, since: Moment) {
+fn change_line(app: App, comparison: Comparison) {
   if app.has_just_jumped {
-    return ui.label(labels.jump_text(app.trail), style: Style { color: :yellow, bold: true })
+    text = labels.jump_text(app.trail, comparison.moved_in)
+    return ui.label(text, style: Style { color: :yellow, bold: true })
   }
 
   node = app.selected_node() else return ui.label("")
-  ui.label(labels.change_text(node.value, since))
+  ui.label(labels.change_text(node.value, comparison.since))
 }
 
 fn key_help(app: App) {

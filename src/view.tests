@@ -306,3 +306,30 @@ test "c does nothing without an older listing" {
   expect shown(app_for(drive), "c{right}") == shown(app_for(drive), right)
   expect not shown(app_for(drive), "").contains("changes")
 }
+
+test "the jump still lands where files were moved to, and says how much" {
+  app = comparing(
+    "projects/2025/a.bin=4000000000 projects/2025/b.bin=100000000 mail/inbox=1",
+    "projects/ archive/2025/a.bin=4000000000 archive/2025/b.bin=100000000 mail/inbox=1900000001",
+  )
+
+  start = shown(app, each("", "tg", "c\rg"))
+  expect start.starts_with("/drive/archive/2025/ ")
+  expect start.lines()[22] == "Grew by 4.1 GB, against 1.9 GB overall. 4.1 GB was moved in: press c"
+}
+
+test "the jump's line leaves out what only moved within its folder, or elsewhere" {
+  app = comparing("a/x/f=5 b/g=7 c/", "a/f=5 a/new=90 b/ c/g=7")
+  expect shown(app, "").lines()[22] == "This folder explains 100% of the 90 B of growth"
+  partly = comparing("a/x/f=5 b/g=7 c/", "a/f=5 a/g=7 a/new=80 c/new=20")
+  expect shown(partly, "").lines()[22]
+    == "Explains 87% of the 100 B of growth. 7 B was moved in: press c"
+}
+
+test "the jump's line fits 80 columns with the widest figures" {
+  moved = each(500_000_000, 999_900_000, 999_949_999, 999_950_000, 999_999_999)
+  grown = each(400_000_000, 999_900_000, 999_949_999, 999_950_000, 999_999_998)
+  beside = each("a/g={grown} b/", "b/g={grown}")
+  app = comparing("b/f={moved} locked?", "a/f={moved} {beside} locked?")
+  expect app.trail.size == 2 and shown(app, "").lines()[22].ends_with(" was moved in: press c")
+}
