@@ -1,5 +1,5 @@
 #!/usr/bin/env python3
-# Runs the built program, PROGRAM, on a listing of a million files and on a very deep real folder.
+# Runs the built program, PROGRAM, on listings of a million items and on a very deep real folder.
 import fcntl, json, os, pty, re, select, struct, subprocess, termios, time
 
 PROGRAM = os.environ["PROGRAM"]
@@ -45,6 +45,23 @@ def play(arguments, steps):
         os.close(ours)
 
 
+def report(path, since):
+    """Returns what --report writes to a file, and how many seconds of processor time it took."""
+    started = os.times()
+    with open("report.txt", "w") as out:
+        command = [PROGRAM, path, "--since", since, "--report"]
+        subprocess.run(command, stdin=subprocess.DEVNULL, stdout=out, check=True, timeout=PATIENCE)
+    ended = os.times()
+    print(f"{ended.elapsed - started.elapsed:5.2f} s  {path} --since {since} --report")
+    with open("report.txt") as printed:
+        return printed.read(), sum(ended[2:4]) - sum(started[2:4])
+
+
+def save(file, scanned, rows):
+    with open(file, "w") as out:
+        out.write(json.dumps({"folder": "/drive", "scanned": scanned, "rows": rows}))
+
+
 def save_million(file, scanned, render_bytes):
     rows = [{"depth": 1, "name": "mail", "found": "folder"}]
     rows += [{"depth": 2, "name": f"m{n}", "found": {"file": 4000}} for n in range(500_000)]
@@ -53,8 +70,7 @@ def save_million(file, scanned, render_bytes):
         rows.append({"depth": 2, "name": "renders", "found": "folder"})
         size = render_bytes if user == 321 else 1000
         rows += [{"depth": 3, "name": f"f{n}", "found": {"file": size}} for n in range(1000)]
-    with open(file, "w") as out:
-        out.write(json.dumps({"folder": "/drive", "scanned": scanned, "rows": rows}))
+    save(file, scanned, rows)
 
 
 def million_files():
@@ -67,7 +83,23 @@ def million_files():
         ("\r", "/drive/mail/"),
         ("\r", "250,000,000 bytes in 62,500 files"),
         ("g", "explains 100% of the 100.0 MB of growth"),
+        ("c", "grew 100.0 MB 100% user321/renders/"),
     ])
+    assert report("new.json", "old.json")[0] == "grew\t100000000\tuser321/renders/\n"
+    assert report("new.json", "new.json")[0] == ""
+
+
+def renamed_folder():
+    """Every file has the same name and size, so each matches all the others."""
+    rows = []
+    for n in range(500_000):
+        rows.append({"depth": 2, "name": f"page{n}", "found": "folder"})
+        rows.append({"depth": 3, "name": "index.html", "found": {"file": 100}})
+    for name in ["data", "store"]:
+        folder = {"depth": 1, "name": name, "found": "folder"}
+        save(f"{name}.json", "2027-01-01T00:00:00Z", [folder, *rows])
+    printed, seconds = report("store.json", "data.json")
+    assert printed == "moved\t50000000\tstore/\tnew\n" and seconds < 10
 
 
 def through_a_pipe():
@@ -109,6 +141,23 @@ def deep_folder():
         subprocess.run(["rm", "-rf", "deep"], check=True)
 
 
+def deep_line():
+    for file, size in [("before.json", 1), ("after.json", 9)]:
+        rows = [{"depth": depth, "name": "d", "found": "folder"} for depth in range(1, MAX_LEVELS)]
+        rows.append({"depth": MAX_LEVELS, "name": "f", "found": {"file": size}})
+        save(file, "2027-01-01T00:00:00Z", rows)
+    save("nothing.json", "2027-01-01T00:00:00Z", [])
+    assert report("after.json", "nothing.json")[0] == "grew\t9\td/\tnew\n"
+    assert report("after.json", "before.json")[0] == f"grew\t8\t{'d/' * (MAX_LEVELS - 1)}\n"
+    play(["after.json", "--since", "before.json"], [
+        ("", "explains 100%"),
+        ("tc", "grew 8 B 100% …"),
+        ("\r", "f 9 bytes"),
+    ])
+
+
 million_files()
+renamed_folder()
 through_a_pipe()
 deep_folder()
+deep_line()
