@@ -46,17 +46,20 @@ fn Difference.add_folder(edit self, name: Str, parent: Size?, now: Sighting, bef
 }
 
 fn contents_of(now: Sighting, before: Sighting) -> Contents {
-  var contents = Contents {}, unmatched = before.children_by_name()
-  if now is :seen(folder) {
-    for child in folder.children {
-      was: Sighting = if unmatched.swap_remove(child.name) is some(found) {
-        :seen(found)
-      } else {
-        unlisted(before)
-      }
+  children = children_of(now)
+  earlier = children_of(before)
 
-      contents.add(child.name, :seen(child), was)
-    }
+  // Most folders list the same names in the same order, and those need no lookup.
+  var contents = Contents {}, at = 0
+  while at < min(children.size, earlier.size) and children[at].name == earlier[at].name {
+    contents.add(children[at].name, :seen(children[at]), :seen(earlier[at]))
+    at += 1
+  }
+
+  var unmatched = Map.of(earlier[at..], child => (copy child.name, copy child))
+  for child in children[at..] {
+    was = unmatched.swap_remove(child.name).map(found => Sighting.seen(found)) else unlisted(before)
+    contents.add(child.name, :seen(child), was)
   }
 
   for name, child in unmatched { contents.add(name, unlisted(now), :seen(child)) }
@@ -78,7 +81,9 @@ fn Contents.add(edit self, name: Str, now: Sighting, before: Sighting) {
     else => {}
   }
 
-  if has_children(now) or has_children(before) { @items.push(("{name}/", :folder(now, before))) }
+  if children_of(now).size + children_of(before).size > 0 {
+    @items.push(("{name}/", :folder(now, before)))
+  }
 }
 
 // What a scan says about a name that it doesn't list in this folder.
@@ -90,8 +95,8 @@ fn file_bytes(sighting: Sighting) -> ByteCount? {
   if sighting is :seen(node) and node.kind is :file { node.bytes } else { none }
 }
 
-fn has_children(sighting: Sighting) -> Bool {
-  sighting is :seen(node) and not node.children.is_empty()
+fn children_of(sighting: Sighting) -> [Frozen<Node>] {
+  if sighting is :seen(node) { node.children } else { [] }
 }
 
 // What couldn't be read may be a file, since older listings don't say.

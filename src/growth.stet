@@ -146,7 +146,7 @@ fn compare_node(now: Node, earlier: Sighting) -> Node {
   now.compared(growth, children)
 }
 
-pub fn Sighting.children_by_name(self) -> Map<Text, Frozen<Node>> {
+fn Sighting.children_by_name(self) -> Map<Text, Frozen<Node>> {
   claim every name: Text {
     match earlier_child(self, name) {
       :seen(child) => result.get(name) is some(found) and identical(found, child)
