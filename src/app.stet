@@ -64,15 +64,21 @@ pub fn App.comparing(now: Snapshot, take older: Snapshot) -> App {
   claim result.comparison?.since == (old older).scanned
   claim is_at_culprit(result)
 
+  // The list adds up to the growth on the map.
+  claim result.comparison is some(comparison)
+    and comparison.changes.value.net() == culprit.grown(result.trail[0].value)
+
   found = difference.between(Frozen.of(now.top), Frozen.of(older.top))
   moved = moves.pair(take found.gone, take found.arrived)
   warning = mismatch(now, older)
   var app = App.new(growth.compare(now.top, take older.top))
+  listed = Changes.of(found.folders, moved)
+  if listed.net() != culprit.grown(app.trail[0].value) { panic("the changes don't add up") }
   landing = culprit.find(app.trail[0]) else [app.trail[0]]
   app.comparison = Comparison {
     since: older.scanned,
     warning,
-    changes: Frozen.of(Changes.of(found.folders, moved)),
+    changes: Frozen.of(listed),
     moved_in: moves.bytes_into(moved, found.folders, landing[1..].map(node => copy node.name)),
   }
 

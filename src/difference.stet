@@ -67,7 +67,18 @@ fn contents_of(now: Sighting, before: Sighting) -> Contents {
   contents
 }
 
+spec fn is_unread(sighting: Sighting) -> Bool {
+  sighting is :hidden or (sighting is :seen(node) and node.kind is :unreadable(_))
+}
+
 fn Contents.add(edit self, name: Str, now: Sighting, before: Sighting) {
+  // No file has come, gone or changed at a path that either scan couldn't read.
+  claim if is_unread(now) or is_unread(before) {
+    @change == old @change
+      and @items.count(item => item.1 is not :folder(_, _))
+        == (old @items).count(item => item.1 is not :folder(_, _))
+  }
+
   match (file_bytes(now), file_bytes(before)) {
     (some(bytes), some(bytes_before)) => @change += bytes - bytes_before
     (some(bytes), none) if is_no_file(before) => {
@@ -109,6 +120,9 @@ fn is_no_folder(sighting: Sighting) -> Bool {
 }
 
 fn fate_of(now: Sighting, before: Sighting) -> Fate {
+  claim if is_unread(now) { result is not :removed }
+  claim if is_unread(before) { result is not :new }
+
   if is_no_folder(before) { :new } else if is_no_folder(now) { :removed } else { :kept }
 }
 

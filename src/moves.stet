@@ -5,14 +5,28 @@ import ./tree { ByteCount }
 // `from` and `to` are places among a difference's folders.
 pub data Move { from: Size, to: Size, bytes: ByteCount }
 
+spec fn is_between(move: Move, gone: [File], arrived: [File]) -> Bool {
+  any was in gone {
+    was.folder == move.from and was.bytes == move.bytes and any file in arrived {
+      file.folder == move.to and file.bytes == move.bytes and file.name == was.name
+    }
+  }
+}
+
 // Both lists are in order of path, which the sorts keep among files that match.
 pub fn pair(take gone: List<File>, take arrived: List<File>) -> List<Move> {
+  // No move is made up, and no more bytes move than arrived.
+  claim every move in result { is_between(move, old gone, old arrived) }
+  claim result.sum(move => move.bytes) <= (old arrived).sum(file => file.bytes)
+
   if gone.is_empty() or arrived.is_empty() { return [] }
   gone.sort_by(file => likeness(file))
   arrived.sort_by(file => likeness(file))
 
   var moves = List<Move>(), next = 0
-  for file in arrived {
+  for at, file in arrived {
+    invariant moves.sum(move => move.bytes) <= arrived[..at].sum(done => done.bytes)
+
     while next < gone.size and likeness(gone[next]) < likeness(file) { next += 1 }
     if next < gone.size and likeness(gone[next]) == likeness(file) {
       moves.push(Move { from: gone[next].folder, to: file.folder, bytes: file.bytes })
