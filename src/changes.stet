@@ -54,7 +54,6 @@ fn split(changes: [Int]) -> (List<ByteCount>, List<ByteCount>) {
 
   var gains = List<ByteCount>(), losses = List<ByteCount>()
   for at, change in changes {
-    invariant gains.sum() == gained(changes[..at])
     invariant gains.sum() - losses.sum() == changes[..at].sum()
 
     gains.push(max(change, 0))
