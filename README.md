@@ -1,7 +1,8 @@
 # Disk Space Treemap
 
 Shows a folder in the terminal as nested rectangles whose areas follow file sizes. Given an older
-listing, it colors what grew and jumps to the deepest folder that explains most of it.
+listing, it colors what grew and jumps to the deepest folder that explains most of it, and it
+can list what grew, shrank and moved.
 
 Build it with `stet build -o treemap`, and then:
 
@@ -9,6 +10,7 @@ Build it with `stet build -o treemap`, and then:
     ./treemap src --save monday.json           # save a listing and exit, with no terminal needed
     ./treemap monday.json                      # show a saved listing
     ./treemap src --since monday.json          # show what has grown since then
+    ./treemap src --since monday.json --report # print the list of changes, with no terminal needed
 
 A listing can stand in for the folder with `--since` too. Save one each night, and there's always
 something to compare with.
@@ -33,6 +35,7 @@ something to compare with.
 | Esc, Backspace | zoom out |
 | t | go to the top folder |
 | g | jump to the folder that explains the growth |
+| c | open the list of changes |
 | q | quit |
 
 | Mark | Color | Meaning |
@@ -44,6 +47,42 @@ something to compare with.
 | `×9`, `9 small items` | | files and folders too small to draw. Zoom in to see them |
 
 Without `--since`, colors only tell the outer rectangles apart, and violet is what couldn't be read.
+
+## The list of changes
+With `--since`, `c` shows it in place of the map. Up and Down choose a line, Enter shows its folder
+on the map, and Esc or `c` goes back.
+
+    grew 2.0 GB   shrank 3.0 GB   moved 4.1 GB
+    grew       1.9 GB   97%  mail/
+    grew      60.0 MB    3%  elsewhere
+    shrank     3.0 GB  100%  old/  removed
+    moved      4.1 GB  100%  archive/  new
+
+Leaving out moves, a folder's gain or loss is the net change of the files directly in it. Moves are
+counted where the files arrived. From the deepest folder up, one gets a line if what's in and below
+it, and not yet on a line, is at least 5% of its group.
+
+| Word | Meaning |
+|-|-|
+| `new`, `removed` | the folder is known to be new or gone, and its line has all that's in it |
+| `rest` | what isn't on the line of a folder inside it |
+| `elsewhere` | what's left, including the losses of a folder that a scan couldn't wholly read |
+| `unknown` | a scan couldn't read something, so changes may be missing |
+
+`--report` prints the same lines, with tabs between the group, the exact bytes, the path and any
+mark. The top is `./`, and an empty list prints nothing. A name is escaped with `\\`, `\t`, `\n` and
+`\r`, and `\xhh` for each byte of any other control character or of what isn't UTF-8. A warning
+about the older listing goes to standard error.
+
+**A move is a guess.** A file has moved if it's known to be gone from one path and known to be new
+at another, with the same name and size. No contents are compared, so:
+- Unrelated files with one name and size look like a move, which hides a real gain and a real loss.
+- A file that was moved and also renamed or changed in size is a loss and a gain. Within one folder
+  those cancel, so a plain rename isn't listed.
+- Where several match, they're paired in order of path, so a copy can be taken for the one that
+  moved, and the amount that the jump says was moved in can be off.
+- A move from a place that can't be read now, or couldn't be before, looks like growth. A move to
+  such a place looks like a loss.
 
 ## What `--save` replaces
 It writes an ordinary file only if that doesn't exist yet, is empty or is a listing. Any other, or
@@ -71,9 +110,10 @@ listing is being written, is still lost.
   under each name, so a total can be more than the disk has in use, or than deleting would free.
 - **A listing has no checksum.** One that's cut short or isn't a tree won't open, but a changed
   digit or name goes unnoticed, and can show growth that never happened.
-- **Growth is net, and matched by path.** Removals hide as much growth, and if the total didn't
-  grow, the jump stays at the top. A rename or a move looks like a removal and an addition, so the
-  jump can blame the new name.
+- **On the map, growth is net, and matched by path.** Removals hide as much growth, and if the total
+  didn't grow, the jump stays at the top. A rename or a move looks like a removal and an addition,
+  so the jump can blame the new name. Its line then says how much was moved in, and the list of
+  changes keeps these apart.
 - **A listing from an earlier version** shows a file that it couldn't measure with a folder's slash.
   An earlier version can't open a new listing that has such a file.
 
@@ -97,6 +137,16 @@ listing is being written, is still lost.
   of each folder around it, the top included, and with no such folder below it. If several branches
   have one, it follows one that grew most. If the total didn't grow, it goes to the top. What's
   selected there, and the line that explains it, are only tested.
+- **The list adds up.** Given each folder's change and the moves, the `grew` lines add up to the
+  gains, `grew` less `shrank` is the sum of the changes, and the `moved` lines add up to the moves.
+  That `grew` less `shrank` is the top's growth is checked on every comparison. Each move is between
+  a gone file and a new one of the same name and size. Finding the changes, pairing as many files as
+  possible and each just once, taking a move out of the right folders, and which line has which
+  bytes are only tested, against a plain model.
+- **Unread isn't lost.** The step that compares one path finds no file come, gone or changed there
+  if either scan couldn't read it. A folder that's chosen for a line has 5% of its group, isn't
+  directly inside a new or removed one, and for `shrank` was noted as wholly read. Noting that,
+  telling which paths were unread, and the lines' paths, marks and order are only tested.
 - **The arrows'** steps lead from any rectangle of a map to any other, and on a map of 32 cells or
   more, a gathered block opens into at least two. No move, zoom or resize changes the tree. That
   the keys and the selection follow those steps, and so reach every file, is only tested.
@@ -117,6 +167,7 @@ listing is being written, is still lost.
   and failed calls are on a fake disk.
 - That an indented or reordered listing opens, and the memory that it takes to refuse a file.
 - That borders and labels can be seen with 16 colors, and that the screen follows a resize.
+- The list's screen and keys, the text of `--report`, and how much the jump says was moved in.
 - The command line, including which listing is taken as the older, and the exit codes.
 
 ## What's checked as it runs
@@ -124,6 +175,7 @@ Overflow and indexes are checked as it runs, and the proofs are about the calls 
 runtime also denies any file but PATH and those named by `--since` and `--save`, and lets only the
 last be changed.
 
-Two listings of a million files each open in about a second, in under 600 MB of memory. A file that
-isn't a listing by the rule above is refused in under 50 MB, however large it is. One that's damaged
-past its beginning is read whole first, and what comes from a pipe is kept until the rule can tell.
+Two listings of a million files each open in about a second, or up to two if every file came or
+went, in under 600 MB of memory. A file that isn't a listing by the rule above is refused in under
+50 MB, however large it is. One that's damaged past its beginning is read whole first, and what comes
+from a pipe is kept until the rule can tell.
