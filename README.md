@@ -175,7 +175,7 @@ Overflow and indexes are checked as it runs, and the proofs are about the calls 
 runtime also denies any file but PATH and those named by `--since` and `--save`, and lets only the
 last be changed.
 
-Two listings of a million files each open in about a second, or up to two if every file came or
-went, in under 600 MB of memory. A file that isn't a listing by the rule above is refused in under
+Two listings of a million files each open in about a second, or about four if every file has
+moved, in under 600 MB of memory. A file that isn't a listing by the rule above is refused in under
 50 MB, however large it is. One that's damaged past its beginning is read whole first, and what comes
 from a pipe is kept until the rule can tell.
