@@ -1,16 +1,18 @@
 # Notes
 
 ## Open questions
-None.
+- If the `--since` listing skipped a folder that this run doesn't skip, should it be left out
+  anyway? For now it's shown, since I didn't ask to skip it, and its growth is unknown.
 
 ## What must always hold
 1. The rectangles fill their parent. No cell is covered twice, left out or outside it.
-2. No byte is lost or counted twice. A folder's total is the sum of its files, and the blocks on the
-   screen add up to it, with the files that are too small to draw gathered into one.
+2. No byte outside the skipped folders is lost or counted twice. A folder's total is the sum of its
+   files, and the blocks on the screen add up to it, with the files that are too small to draw
+   gathered into one.
 3. What couldn't be read or measured is marked unknown, and neither it nor a folder around it is
    ever reported as having shrunk.
 4. The jump lands on the deepest folder that explains most of the growth.
-5. I can get to every file with the arrows and by zooming.
+5. I can get to every file outside the skipped folders with the arrows and by zooming.
 6. Looking at my files never changes them. Nothing is written but the listing that I ask for,
    so the list of changes writes no file.
 7. A saved listing shows what the scan saw, and can be opened again. One that's cut short or isn't
@@ -21,6 +23,9 @@ None.
 10. The list of changes adds up. Every gain, loss and move is on exactly one line, and `grew` less
     `shrank` is exactly the top's growth, in what both scans could read.
 11. What couldn't be read is never listed as having shrunk, been removed or moved.
+12. The scan looks at nothing inside a skipped folder.
+13. Where nothing is skipped, `--skip` changes no answer.
+14. A folder never seems to have grown, shrunk, come or gone just because only one scan skipped it.
 
 ## Other rules
 - A listing is in this program's own format, as `--save` writes it. The output of `du` isn't read.
@@ -33,6 +38,13 @@ None.
 - A scan follows no link but PATH itself, and counts a link's own length. It enters mounted disks.
   A folder has no size of its own. Units are decimal, and times are in UTC.
 - A file that can't be measured is unknown. So is a folder 10,000 levels down, which isn't entered.
+- `--skip NAME` leaves out every folder below PATH with exactly that name, from a scan or a listing.
+  It has no rectangle, size or files, and isn't unknown, even if it couldn't have been read.
+- One final slash on NAME is dropped. If what's left is empty or has a slash, the exit code is 2.
+- Just what would be shown with a slash is skipped. An unknown item that may be a file stays.
+- A listing has a row for each folder that was skipped, and nothing for a name that matched none.
+- A name that's skipped in PATH, by `--skip` or when it was saved, is skipped in the older listing.
+- A listing that's damaged inside a folder is refused even if that folder is skipped.
 - A name ends in a slash just if the scan knew it to be a folder. A listing from an earlier version
   doesn't say which unknown items are files, so they all have one.
 - If PATH itself can't be read, or holds over 9.2 EB, that's an error, and `--save` keeps the last
