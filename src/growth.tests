@@ -121,7 +121,7 @@ fn paths_in(sketch: Str) -> Map<Text, Found> {
 fn size_at(paths: Map<Text, Found>, path: Str) -> Int? {
   match paths.get(path) {
     some(:file(bytes)) => bytes
-    some(:folder) => 0
+    some(:folder | :skipped) => 0
     some(:unreadable | :unmeasured) => none
     none => if path.is_empty() { 0 } else { size_at(paths, path.cut_last('/').0).map(_ => 0) }
   }

@@ -15,6 +15,8 @@ pub type Found =
   | unreadable
   // Something whose size couldn't be found, and that isn't known to be a folder.
   | unmeasured
+  // A folder that the user chose to leave out. It has no rows below it, and isn't in the tree.
+  | skipped
 
 pub fn Found.is_unknown(self) -> Bool { self is :unreadable | :unmeasured }
 
@@ -35,7 +37,7 @@ pub spec fn listed_bytes(rows: [Row]) -> Int {
 spec fn listed_files(rows: [Row]) -> Int { rows.count(row => row.found is :file(_)) }
 
 pub spec fn is_all_read(rows: [Row]) -> Bool {
-  every row in rows { row.found is :file(_) | :folder }
+  every row in rows { row.found is :file(_) | :folder | :skipped }
 }
 
 // The row is beside the one before it or further out, or is the first in that one's folder.
@@ -71,6 +73,7 @@ spec fn are_placed(nodes: [Frozen<Node>], rows: [Row], start: Int, depth: Int) -
 
   every at in 0..rows.size {
     not (start <= at and rows[at].depth == depth and is_open(rows, start, at, depth))
+      or rows[at].found is :skipped
       or any node in nodes { is_node_of(node.value, rows, at) }
   }
 }
@@ -85,6 +88,7 @@ spec fn is_node_of(node: Node, rows: [Row], at: Int) -> Bool {
     :unreadable =>
       node.kind is :unreadable(true) and are_placed(node.children, rows, at + 1, row.depth + 1)
     :unmeasured => node.kind is :unreadable(false) and node.children.is_empty()
+    :skipped => false
   }
 }
 
@@ -98,7 +102,7 @@ pub fn Listing.to_tree(self) -> Node {
   // A listing is refused just if it doesn't describe a tree, or is too large.
   claim succeeds == is_sound(@rows)
 
-  // Every row is in the tree at its own path, with its size, or marked unreadable.
+  // Every row but a skipped one is in the tree at its path, with its size, or marked unreadable.
   claim if succeeds {
     result.name == @folder and result.kind is :folder and are_placed(result.children, @rows, 0, 1)
   }
@@ -145,6 +149,7 @@ fn read_folder(rows: [Row], start: Size, depth: Int) -> (List<Frozen<Node>>, Siz
     invariant every done in start..at {
       not has_a_folder(rows, at)
         or rows[done].depth != depth
+        or rows[done].found is :skipped
         or any node in nodes { is_node_of(node.value, rows, done) }
     }
 
@@ -164,6 +169,8 @@ fn read_folder(rows: [Row], start: Size, depth: Int) -> (List<Frozen<Node>>, Siz
       at += 1
     } else if row.found is :unmeasured {
       nodes.push(Frozen.of(Node.holding(row.name, :unreadable(is_folder: false), [])))
+      at += 1
+    } else if row.found is :skipped {
       at += 1
     } else {
       (children, end) = read_folder(rows, at + 1, depth + 1)

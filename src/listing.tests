@@ -24,6 +24,12 @@ test "a listing is saved as JSON" {
       + `{"depth":1,"name":"c","found":"unreadable"},{"depth":1,"name":"d","found":"unmeasured"}]}`
 }
 
+test "a skipped folder is saved as a row, but isn't in the tree and leaves it complete" {
+  expect listing_of("a!").encode().ends_with(`"rows":[{"depth":1,"name":"a","found":"skipped"}]}`)
+  expect tree_of("a! docs/a! docs/b=10 only/a!") == tree_of("docs/b=10 only/")
+  expect tree_of("a!").is_complete
+}
+
 test "a listing reads back as it was saved" (rows: List<Row>) {
   saved = with_rows(rows)
   expect Listing.decode(saved.encode()) == saved
@@ -70,6 +76,9 @@ test "rows that don't make a tree are refused" {
   expect with_rows([file, below]).to_tree() fails Damage.outside_any_folder("b")
   unmeasured = Row { ..file, found: :unmeasured }
   expect with_rows([unmeasured, below]).to_tree() fails Damage.outside_any_folder("b")
+  skipped = Row { ..file, found: :skipped }
+  expect with_rows([skipped, below]).to_tree() fails Damage.outside_any_folder("b")
+  expect with_rows([skipped, file]).to_tree() fails Damage.listed_twice("a")
   expect with_rows([file, file]).to_tree() fails Damage.listed_twice("a")
 }
 

@@ -4,9 +4,9 @@ import ./growth
 import ./listing { Listing, Row }
 import ./tree { Node }
 
-// Reads a sketch such as "docs/a=10 docs/b=? empty/ locked?". Each word is a file and its size,
-// which may be unknown, an empty folder or an unreadable one. The words for one folder have to be
-// next to each other.
+// Reads a sketch such as "docs/a=10 docs/b=? empty/ locked? skipped!". Each word is a file and its
+// size, which may be unknown, or a folder that's empty, unreadable or skipped. The words for one
+// folder have to be next to each other.
 pub fn listing_of(sketch: Str) -> Listing {
   var rows = List<Row>(), previous = List<Str>()
   for word in sketch.words() {
@@ -16,6 +16,8 @@ pub fn listing_of(sketch: Str) -> Listing {
       if previous.first_items(index + 1) == names[..index + 1] { continue }
       found: listing.Found = if name.ends_with("?") {
         :unreadable
+      } else if name.ends_with("!") {
+        :skipped
       } else if index == names.size - 1 and size is some(digits) {
         if digits == "?" {
           :unmeasured
@@ -26,7 +28,7 @@ pub fn listing_of(sketch: Str) -> Listing {
         :folder
       }
 
-      rows.push(Row { depth: index + 1, name: name.trim_suffix("?"), found })
+      rows.push(Row { depth: index + 1, name: name.trim_suffix("?").trim_suffix("!"), found })
     }
 
     previous = names
