@@ -58,7 +58,7 @@ fn run_on_screen(edit app: App) -> ui.Ending {
 fn scan_folder(path: Path) -> Listing {
   shows_count = Terminal.is_terminal(:error)
   var shown_at = Clock.monotonic()
-  scanned = scan.scan(path, count => if shows_count and count % 64 == 0 {
+  scanned = scan.scan(path, Set(), count => if shows_count and count % 64 == 0 {
     if Clock.monotonic() - shown_at >= progress_interval {
       shown_at = Clock.monotonic()
       _ = Stderr.write("Scanning: {count.with_commas()} found\r")

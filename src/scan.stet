@@ -4,13 +4,14 @@ import io
 import system
 import unix { FileInfo }
 import ./listing { Depth, Found, Listing, Row }
+import ./skip
 import ./tree { ByteCount }
 
 // Fails only if the folder itself can't be read. `on_progress` gets the number of rows so far.
-pub fn scan(path: Path, on_progress: fn(Size)) -> Listing {
+pub fn scan(path: Path, names_to_skip: Set<Text>, on_progress: fn(Size)) -> Listing {
   top = io.Folder.open_to_read(path)
   scanned = Clock.now()
-  var progress = Progress {}
+  var progress = Progress { names_to_skip }
   file_trees.walk_in(top, entry => {
     if entry.depth == 0 and entry.event is :failed(reason) { fail io.error(path, reason) }
     on_progress(progress.rows.size)
@@ -26,6 +27,7 @@ pub fn scan(path: Path, on_progress: fn(Size)) -> Listing {
 }
 
 type Progress {
+  names_to_skip: Set<Text>,
   rows: List<Row> = [],
   open_folders: List<Size> = [],                      // the row of the latest folder at each depth
   kindless_names: Map<Size?, Set<List<u8>>> = Map(),  // by their folder's row, or none for the top
@@ -37,7 +39,10 @@ fn Progress.visit(edit self, entry: WalkEntry) -> file_trees.WalkAction {
       @add(entry, :unreadable)
       return :skip
     }
-    :found(:folder) => @add(entry, :folder)
+    :found(:folder) => {
+      @add(entry, :folder)
+      if @rows[@rows.size - 1].found is :skipped { return :skip }
+    }
     :found(_) => if measure(entry) is some(found) { @add(entry, found) }
     :failed(_) => @mark_unreadable(entry)
     :leaving(_) => {}
@@ -46,11 +51,14 @@ fn Progress.visit(edit self, entry: WalkEntry) -> file_trees.WalkAction {
   :enter
 }
 
+// A folder is skipped here, since the walk may fail on one without ever reporting it as found.
 fn Progress.add(edit self, entry: WalkEntry, found: Found) {
   depth: Depth = entry.depth
   @open_folders.truncate(depth - 1)
-  if found is :folder { @open_folders.push(@rows.size) }
-  @rows.push(Row { depth, name: system.decode_file_name(entry.name), found })
+  var row = Row { depth, name: system.decode_file_name(entry.name), found }
+  if skip.applies(@names_to_skip, row) { row.found = :skipped }
+  if row.found is :folder { @open_folders.push(@rows.size) }
+  @rows.push(row)
 }
 
 // A walk can fail on a folder before it has reported it, just after, or partway through it.

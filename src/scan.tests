@@ -13,14 +13,14 @@ fn write_files(paths: [Str]) {
 }
 
 fn rows() -> List<Row> {
-  scan("top", _ => {}).rows
+  scan("top", Set(), _ => {}).rows
 }
 
 test "a scan lists each folder and then what's in it" {
   write_files(["b/x", "b/y/z", "a", ".hidden"])
   io.make_folders("top/empty")
   expect rows() == listing_of(".hidden=3 a=3 b/x=3 b/y/z=3 empty/").rows
-  expect scan("top", _ => {}).folder == "/here/top"
+  expect scan("top", Set(), _ => {}).folder == "/here/top"
 }
 
 test "what can't be read is marked, and the scan goes on" {
@@ -57,17 +57,17 @@ test "a link isn't followed, unless it's the folder to scan" {
   file_details.make_symlink("a", "top/link")
   file_details.make_symlink("top", "alias")
   expect rows() == listing_of("a/x=3 link=1").rows
-  expect scan("alias", _ => {}).rows == rows()
+  expect scan("alias", Set(), _ => {}).rows == rows()
 }
 
 test "names that aren't UTF-8 stay apart" {
   write_files([system.decode_file_name([0xfe]), system.decode_file_name([0xff])])
-  expect Listing.decode(scan("top", _ => {}).encode()).to_tree().files == 2
+  expect Listing.decode(scan("top", Set(), _ => {}).encode()).to_tree().files == 2
 }
 
 test "a file that's removed during the scan is left out, and one that becomes a folder is unknown" {
   write_files(["a", "removed", "replaced"])
-  scanned = scan("top", count => if count == 1 and Fs.files.has("top/removed") {
+  scanned = scan("top", Set(), count => if count == 1 and Fs.files.has("top/removed") {
     io.remove("top/removed")
     io.remove("top/replaced")
     write_files(["replaced/x"])
@@ -78,7 +78,7 @@ test "a file that's removed during the scan is left out, and one that becomes a 
 
 test "a scan fails if the folder itself can't be read" {
   write_files(["a"])
-  expect scan("missing", _ => {}) fails io.Error { reason: :missing, .. }
+  expect scan("missing", Set(), _ => {}) fails io.Error { reason: :missing, .. }
   file_details.chmod("top", 0)
   expect rows() fails io.Error { reason: :denied, .. }
 }
@@ -86,16 +86,16 @@ test "a scan fails if the folder itself can't be read" {
 test "whichever call fails, a total that's too low is never passed off as complete" {
   write_files(["a/b/x", "a/y", "c/z", "d"])
   Fs.failing_calls = [each(0..40)]
-  top = scan("top", _ => {}) catch _ { return }
+  top = scan("top", Set(), _ => {}) catch _ { return }
   expect top.to_tree().bytes == 12 or not top.to_tree().is_complete
 }
 
 test "whichever call fails, nothing looks as if it has shrunk or grown" {
   write_files(["a/b/x", "a/y", "c/z", "d"])
-  whole = scan("top", _ => {}).to_tree()
+  whole = scan("top", Set(), _ => {}).to_tree()
   calls_before = each(0..=60)
   Fs.failing_calls = [calls_before]
-  scanned = scan("top", _ => {}) catch _ { return }
+  scanned = scan("top", Set(), _ => {}) catch _ { return }
 
   // The last case lets every call through, so none is left untried.
   expect calls_before < 60 or not Fs.failing_calls.is_empty()
@@ -154,6 +154,54 @@ test "whatever can't be read, just the folders are labeled as folders" (seed: u6
   var rng = random.new(seed)
   fill_at_random(edit rng, "top", 3)
   Fs.failing_calls = [rng.below(60)]
-  scanned = scan("top", _ => {}) catch _ { return }
+  scanned = scan("top", Set(), _ => {}) catch _ { return }
   expect_true_slashes(Listing.decode(scanned.encode()).to_tree(), "top")
+}
+
+fn rows_skipping(names: [Text]) -> List<Row> {
+  scan("top", Set.of(names), _ => {}).rows
+}
+
+test "folders are skipped by their whole name at any depth, and files, links and the top aren't" {
+  write_files(["a/top/x", "a/z", "b/top", "c/Top/x", "c/to/x", "c/tops/x", "top/top/x", "z"])
+  file_details.make_symlink("../a", "top/c/top")
+  expect rows_skipping(["top", "t*"])
+    == listing_of("a/top! a/z=3 b/top=3 c/Top/x=3 c/to/x=3 c/top=4 c/tops/x=3 top! z=3").rows
+}
+
+test "a folder that can't be read is skipped too, but not an item that may be a file" {
+  write_files(["closed/it/x", "file/it", "names_only/it/x", "refused/it/x"])
+  file_details.chmod("top/closed/it", 0)
+  file_details.chmod("top/file", 0o400)
+  file_details.chmod("top/names_only", 0o400)
+  Fs.denied = ["top/refused/it"]
+  expect rows_skipping(["it"]) == listing_of("closed/it! file/it=? names_only/it! refused/it!").rows
+}
+
+test "what's in a skipped folder is never listed or examined" {
+  write_files(["a/it/inner/secret", "a/it/secret", "a/z"])
+  expect rows_skipping(["it"]) == listing_of("a/it! a/z=3").rows
+
+  var listed = List<unix.Entry>()
+  for call in FileInfo.read_folder.calls {
+    if call.result is some(:ok(entries)) { listed.extend(entries) }
+  }
+
+  for call in FileInfo.read_names.calls {
+    if call.result is some(:ok(entries)) { listed.extend(entries) }
+  }
+
+  expect listed.map(entry => system.decode_file_name(entry.name)).sorted() == ["a", "it", "z"]
+  expect FileInfo.stat.calls.size == listed.size
+}
+
+test "whichever call fails, a skipped folder is neither entered nor unknown" {
+  write_files(["a/it/x", "a/y", "it/x", "z"])
+  calls_before = each(0..=40)
+  Fs.failing_calls = [calls_before]
+  scanned = rows_skipping(["it"]) catch _ { return }
+
+  // The last case lets every call through, so none is left untried.
+  expect calls_before < 40 or not Fs.failing_calls.is_empty()
+  expect scanned.all(row => row.name != "x" and (row.name == "it") == (row.found is :skipped))
 }
