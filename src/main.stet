@@ -1,4 +1,4 @@
-// treemap PATH [--since FILE [--report] | --save FILE]
+// treemap PATH [--skip NAME]... [--since FILE [--report] | --save FILE]
 //
 // Shows a folder, or a saved listing of one, as nested rectangles that are sized by bytes.
 import cli
@@ -11,21 +11,30 @@ import ./beginning { Beginning, Verdict }
 import ./listing { Listing }
 import ./report
 import ./scan
+import ./skip
 import ./tree
 import ./view
 
 // Maps the disk space in a folder, or in a saved listing of one.
+// For example, a nightly job that leaves out the drive's own copies:
+//   treemap /drive --skip .snapshot --save tue.json
+//   treemap tue.json --since mon.json --report
 data Options {
   path: cli.File,
-  since: cli.File?,  // color the growth since this older listing
-  save: cli.File?,   // scan the folder, write its listing to FILE and exit
-  report: Bool,      // print the list of changes since the older listing and exit
+  since: cli.File?,            // color the growth since this older listing
+  save: cli.File?,             // scan the folder, write its listing to FILE and exit
+  report: Bool,                // print the list of changes since the older listing and exit
+  skip: List<skip.TypedName>,  // leave out every folder with this name
 }
   where since is none or save is none, "--save shows no map, so it can't be used with --since",
     since is not none or not report, "--report needs --since"
 
 Options is cli.Cli {
-  path as "PATH", since as "--since FILE", save as "--save FILE", report as "--report"
+  path as "PATH",
+  since as "--since FILE",
+  save as "--save FILE",
+  report as "--report",
+  skip as "--skip NAME"
 }
 
 // Nothing is written but the listing that the user asks for.
@@ -55,10 +64,10 @@ fn run_on_screen(edit app: App) -> ui.Ending {
 }
 
 // A large drive takes minutes to scan, so a terminal gets a running count.
-fn scan_folder(path: Path) -> Listing {
+fn scan_folder(path: Path, names_to_skip: Set<Text>) -> Listing {
   shows_count = Terminal.is_terminal(:error)
   var shown_at = Clock.monotonic()
-  scanned = scan.scan(path, Set(), count => if shows_count and count % 64 == 0 {
+  scanned = scan.scan(path, names_to_skip, count => if shows_count and count % 64 == 0 {
     if Clock.monotonic() - shown_at >= progress_interval {
       shown_at = Clock.monotonic()
       _ = Stderr.write("Scanning: {count.with_commas()} found\r")
@@ -124,12 +133,12 @@ fn save_listing(scanned: Listing, file: Path) {
   io.save(file, encoded) catch e { fail Failure { message: "can't save {e}" } }
 }
 
-fn scan_and_save(folder: Path, file: Path) {
+fn scan_and_save(folder: Path, names_to_skip: Set<Text>, file: Path) {
   // Nobody waits for a scan that was never going to be allowed to replace the file.
-  claim before scan_folder(_) { check_replaceable(file) returned _ }
+  claim before scan_folder(_, _) { check_replaceable(file) returned _ }
 
   check_replaceable(file)
-  scanned = scan_folder(folder)
+  scanned = scan_folder(folder, names_to_skip)
   save_listing(scanned, file)
   unreadable = scanned.rows.count(row => row.found.is_unknown())
   if unreadable > 0 {
@@ -164,9 +173,9 @@ fn read_listing(file: Path) -> Listing {
   }
 }
 
-fn open(path: Path) -> Listing {
+fn open(path: Path, names_to_skip: Set<Text>) -> Listing {
   stat = io.stat(path) catch e { fail Failure { message: "can't read {e}" } }
-  if stat?.kind is some(:folder) { scan_folder(path) } else { read_listing(path) }
+  if stat?.kind is some(:folder) { scan_folder(path, names_to_skip) } else { read_listing(path) }
 }
 
 fn snapshot_of(opened: Listing) -> Snapshot {
@@ -185,21 +194,22 @@ fn snapshot_of(opened: Listing) -> Snapshot {
   Snapshot { top, scanned: opened.scanned }
 }
 
-fn load(path: Path, since: Path?) -> App {
-  older_file = since else return App.new(snapshot_of(open(path)).top)
-  compare(path, older_file)
+fn load(path: Path, names_to_skip: Set<Text>, since: Path?) -> App {
+  older_file = since else return App.new(snapshot_of(open(path, names_to_skip)).top)
+  compare(path, names_to_skip, older_file)
 }
 
-fn compare(path: Path, older_file: Path) -> App {
+fn compare(path: Path, names_to_skip: Set<Text>, older_file: Path) -> App {
   // A mistake in this one is found before the scan, which may be long.
   older = snapshot_of(read_listing(older_file))
-  App.comparing(snapshot_of(open(path)), older)
+  App.comparing(snapshot_of(open(path, names_to_skip)), older)
 }
 
-fn print_report(path: Path, older_file: Path) {
+fn print_report(path: Path, names_to_skip: Set<Text>, older_file: Path) {
   claim never uses files except [files.read]
 
-  comparison = compare(path, older_file).comparison else panic("it was just compared")
+  comparison =
+    compare(path, names_to_skip, older_file).comparison else panic("it was just compared")
   if comparison.warning is some(warning) { io.print_error("treemap: {report.escape(warning)}") }
   io.write_stdout(report.text(comparison.changes.value)) catch e {
     fail Failure { message: "can't print the report: {e}" }
@@ -219,17 +229,18 @@ fn run(options: Options) -> u8 {
   claim if succeeds and options.save is not none { save_listing returned _ }
 
   // Nobody waits for a scan whose map can't be shown, or can't be given keys.
-  claim before load(_, _) {
+  claim before load(_, _, _) {
     Terminal.is_terminal(:input) returned true and Terminal.is_terminal(:output) returned true
   }
 
+  names_to_skip = skip.names_of(options.skip)
   if options.save is some(file) {
-    scan_and_save(options.path.path(), file.path())
+    scan_and_save(options.path.path(), names_to_skip, file.path())
     return 0
   }
 
   if options.report and options.since is some(older_file) {
-    print_report(options.path.path(), older_file.path())
+    print_report(options.path.path(), names_to_skip, older_file.path())
     return 0
   }
 
@@ -237,7 +248,7 @@ fn run(options: Options) -> u8 {
     fail Failure { message: "can't use the terminal: the map needs one, though --save doesn't" }
   }
 
-  var app = load(options.path.path(), options.since?.path())
+  var app = load(options.path.path(), names_to_skip, options.since?.path())
   ending = run_on_screen(edit app) catch e {
     fail Failure { message: "can't use the terminal: {e}" }
   }

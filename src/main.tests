@@ -493,3 +493,100 @@ test "--report warns of a mismatched listing on standard error" with scenarios {
     }
   })
 }
+
+fn write_snapshots() {
+  write_file("drive/film.mp4", "x".repeat(4000))
+  write_file("drive/docs/a.txt", "x".repeat(3000))
+  write_file("drive/docs/.snapshot/a.txt", "x".repeat(2000))
+  write_file("drive/.snapshot/mon/film.mp4", "x".repeat(4000))
+}
+
+fn shown(arguments: Str) -> Text { screen(start_and_wait(arguments, "quit")) }
+
+fn total_in(shown: Str) -> Str { shown.lines()[0].cut(' ').1?.trim() else panic("no total") }
+
+test "a skipped folder has no rectangle, size or files, and leaves no doubt" with scenarios {
+  scenarios.run(main, autostart: false, () => {
+    write_snapshots()
+    process = start_and_wait("drive --skip .snapshot", "quit")
+    top = screen(process)
+    expect total_in(top) == "7.0 kB" and not top.contains("≥") and not top.contains("?")
+    expect top.contains("\nfilm.mp4  4,000 bytes") and not top.contains("snapshot")
+    expect press(process, "\x1b[C").contains("\ndocs/  3,000 bytes in 1 file")
+    expect total_in(shown("drive")) == "13.0 kB"
+  })
+}
+
+test "--skip takes several names, drops a final slash and matches exactly" with scenarios {
+  scenarios.run(main, autostart: false, () => {
+    write_snapshots()
+    only_film = shown("drive --skip .snapshot/ --skip docs --skip nothing")
+    expect total_in(only_film) == "4.0 kB" and only_film.contains("film.mp4")
+    expect not only_film.contains("docs") and not only_film.contains("snapshot")
+    for name in [".Snapshot", ".snap", ".snap*"] {
+      other = shown("drive --skip {name}")
+      expect total_in(other) == "13.0 kB" and other == shown("drive")
+    }
+  })
+}
+
+test "--skip leaves a file with that name, and PATH itself" with scenarios {
+  scenarios.run(main, autostart: false, () => {
+    write_file("work/cache", "x".repeat(500))
+    write_file("work/a/cache/x", "x".repeat(900))
+    expect total_in(shown("work --skip cache")) == "500 B"
+    inside = shown("work/a/cache --skip cache")
+    expect total_in(inside) == "900 B" and inside.contains("\nx  900 bytes")
+  })
+}
+
+test "a listing that's saved with --skip opens as its scan did, without the names" with scenarios {
+  scenarios.run(main, autostart: false, () => {
+    write_snapshots()
+    expect run_command("drive --skip .snapshot --save mon.json") == CommandResult {}
+    expect total_in(shown("mon.json")) == "7.0 kB"
+    expect shown("mon.json") == shown("drive --skip .snapshot")
+  })
+}
+
+test "a name that matches nothing leaves no trace in the listing" with scenarios {
+  scenarios.run(main, autostart: false, () => {
+    write_drive()
+    expect run_command("drive --skip report.txt --skip drive --save a.json") == CommandResult {}
+    expect saved_rows("a.json") == listing_of("docs/report.txt=3000 video/clip.mp4=6000").rows
+  })
+}
+
+test "a skipped folder that can't be read isn't unknown, though another still is" with scenarios {
+  scenarios.run(main, autostart: false, () => {
+    write_snapshots()
+    write_file("drive/lost+found/x", "x")
+    set_mode("drive/lost+found", 0)
+    expect run_command("drive --skip lost+found --save mon.json") == CommandResult {}
+    nightly = "drive --skip lost+found --since mon.json --report"
+    expect run_command(nightly) == CommandResult {}
+    write_file("drive/hr/x", "x")
+    set_mode("drive/hr", 0)
+    expect run_command(nightly) == CommandResult { stdout: "unknown\n" }
+  })
+}
+
+test "an empty name or a path after --skip is a wrong command line" with scenarios {
+  name = each("''", "/", "//", "docs/.snapshot", "docs//", "/docs")
+  scenarios.run(main, autostart: false, () => {
+    write_snapshots()
+    for more in ["", " --save new.json"] {
+      result = run_command("drive --skip docs --skip {name}{more}")
+      expect result.exit_code == 2 and result.stderr.contains("--skip")
+      expect result.stderr.contains("takes a folder's name") and read_file("new.json") is none
+    }
+  })
+}
+
+test "--help describes --skip, with a nightly job" with scenarios {
+  scenarios.run(main, autostart: false, () => {
+    help = run_command("--help").stdout
+    expect help.contains("--skip NAME") and help.contains("nightly job")
+    expect help.contains("--skip .snapshot --save")
+  })
+}
