@@ -175,7 +175,11 @@ fn read_listing(file: Path) -> Listing {
 
 fn open(path: Path, names_to_skip: Set<Text>) -> Listing {
   stat = io.stat(path) catch e { fail Failure { message: "can't read {e}" } }
-  if stat?.kind is some(:folder) { scan_folder(path, names_to_skip) } else { read_listing(path) }
+  if stat?.kind is some(:folder) { return scan_folder(path, names_to_skip) }
+  saved = read_listing(path)
+  if not saved.rows.any(row => skip.applies(names_to_skip, row)) { return saved }
+  _ = snapshot_of(saved)  // Damage in a folder that's left out is still damage.
+  skip.leave_out(saved, names_to_skip)
 }
 
 fn snapshot_of(opened: Listing) -> Snapshot {

@@ -590,3 +590,26 @@ test "--help describes --skip, with a nightly job" with scenarios {
     expect help.contains("--skip .snapshot --save")
   })
 }
+
+test "--skip leaves folders out of a listing, and doesn't change the file" with scenarios {
+  scenarios.run(main, autostart: false, () => {
+    write_snapshots()
+    expect run_command("drive --save all.json") == CommandResult {}
+    saved = read_file("all.json")
+    before = changes_tried()
+    expect shown("all.json --skip .snapshot") == shown("drive --skip .snapshot")
+    expect total_in(shown("all.json --skip .snapshot")) == "7.0 kB"
+    expect read_file("all.json") == saved and changes_tried() == before
+
+    expect run_command("drive --skip .snapshot --save mon.json") == CommandResult {}
+    expect total_in(shown("mon.json --skip docs")) == "4.0 kB"
+  })
+}
+
+test "a listing that's damaged inside a skipped folder is still refused" with scenarios {
+  scenarios.run(main, autostart: false, () => {
+    write_file("twice.json", listing_of("it/a=1 it/b=2 it/a=1").encode())
+    result = run_command("twice.json --skip it", has_terminal: true)
+    expect result.exit_code == 1 and (result.stdout + result.stderr).contains("in one folder twice")
+  })
+}

@@ -79,6 +79,16 @@ pub fn random_sketch(edit rng: random.Rng, levels: Size, folder: Str = "") -> Te
   sketch
 }
 
+// Some of the names that a random sketch has.
+pub fn random_names(edit rng: random.Rng) -> Set<Text> {
+  var names = Set<Text>()
+  for name in ["a", "b", "c"] {
+    if rng.chance(0.3) { _ = names.add(name) }
+  }
+
+  names
+}
+
 // Files that aren't listings, though most of them come close.
 pub const other_files = [
   "\n",

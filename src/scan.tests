@@ -4,7 +4,7 @@ import system { FakeDisk }
 import unix
 import ./growth
 import ./labels
-import ./samples { all_nodes, listing_of, random_sketch }
+import ./samples { all_nodes, listing_of, random_names, random_sketch }
 
 with Fs, Disk, FileInfo, FileControl = FakeDisk.new()
 
@@ -204,4 +204,11 @@ test "whichever call fails, a skipped folder is neither entered nor unknown" {
   // The last case lets every call through, so none is left untried.
   expect calls_before < 40 or not Fs.failing_calls.is_empty()
   expect scanned.all(row => row.name != "x" and (row.name == "it") == (row.found is :skipped))
+}
+
+test "skipping in a scan is the same as skipping in its listing" (seed: u64) {
+  var rng = random.new(seed)
+  fill_at_random(edit rng, "top", 4)
+  names = random_names(edit rng)
+  expect scan("top", names, _ => {}).rows == skip.leave_out(scan("top", Set(), _ => {}), names).rows
 }

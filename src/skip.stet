@@ -1,5 +1,5 @@
 // Leaves out the folders that the user names.
-import ./listing { Row }
+import ./listing { Depth, Listing, Row }
 
 // A name as it was typed. A shell adds a final slash when it completes one.
 pub type TypedName = Text
@@ -14,4 +14,21 @@ pub fn names_of(typed: [TypedName]) -> Set<Text> {
 // An item that may be a file is never skipped, even if it couldn't be read.
 pub fn applies(names: Set<Text>, row: Row) -> Bool {
   row.found is :folder | :unreadable and names.has(row.name)
+}
+
+// Returns the listing that its scan would have made with these names.
+pub fn leave_out(saved: Listing, names: Set<Text>) -> Listing {
+  var rows = List<Row>(), skipped_depth: Depth? = none
+  for row in saved.rows {
+    if skipped_depth is some(depth) and row.depth > depth { continue }
+    if applies(names, row) {
+      rows.push(Row { ..row, found: :skipped })
+      skipped_depth = row.depth
+    } else {
+      rows.push(row)
+      skipped_depth = none
+    }
+  }
+
+  Listing { folder: saved.folder, scanned: saved.scanned, rows }
 }
