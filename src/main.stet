@@ -177,7 +177,7 @@ fn open(path: Path, names_to_skip: Set<Text>) -> Listing {
   stat = io.stat(path) catch e { fail Failure { message: "can't read {e}" } }
   if stat?.kind is some(:folder) { return scan_folder(path, names_to_skip) }
   saved = read_listing(path)
-  if not saved.rows.any(row => skip.applies(names_to_skip, row)) { return saved }
+  if not skip.applies_in(saved, names_to_skip) { return saved }
   _ = snapshot_of(saved)  // Damage in a folder that's left out is still damage.
   skip.leave_out(saved, names_to_skip)
 }
@@ -204,9 +204,20 @@ fn load(path: Path, names_to_skip: Set<Text>, since: Path?) -> App {
 }
 
 fn compare(path: Path, names_to_skip: Set<Text>, older_file: Path) -> App {
+  (now, older) = open_both(path, names_to_skip, older_file)
+  App.comparing(now, older)
+}
+
+fn open_both(path: Path, names_to_skip: Set<Text>, older_file: Path) -> (Snapshot, Snapshot) {
   // A mistake in this one is found before the scan, which may be long.
-  older = snapshot_of(read_listing(older_file))
-  App.comparing(snapshot_of(open(path, names_to_skip)), older)
+  saved = read_listing(older_file)
+  var older = snapshot_of(saved)
+  now = open(path, names_to_skip)
+
+  // What's skipped now would otherwise seem to have been removed.
+  left_out = names_to_skip.union(skip.skipped_in(now))
+  if skip.applies_in(saved, left_out) { older = snapshot_of(skip.leave_out(saved, left_out)) }
+  (snapshot_of(now), older)
 }
 
 fn print_report(path: Path, names_to_skip: Set<Text>, older_file: Path) {

@@ -613,3 +613,50 @@ test "a listing that's damaged inside a skipped folder is still refused" with sc
     expect result.exit_code == 1 and (result.stdout + result.stderr).contains("in one folder twice")
   })
 }
+
+fn grow_snapshots() {
+  write_file("drive/docs/a.txt", "x".repeat(3600))
+  write_file("drive/.snapshot/tue/film.mp4", "x".repeat(4000))
+}
+
+test "what's skipped now is left out of the comparison, even if the older scan has it"
+    with scenarios {
+  older = each("mon.json", "all.json")
+  now = each("drive --skip .snapshot", "tue.json", "tue-all.json --skip .snapshot")
+  scenarios.run(main, autostart: false, () => {
+    write_snapshots()
+    expect run_command("drive --skip .snapshot --save mon.json") == CommandResult {}
+    expect run_command("drive --save all.json") == CommandResult {}
+    grow_snapshots()
+    expect run_command("drive --skip .snapshot --save tue.json") == CommandResult {}
+    expect run_command("drive --save tue-all.json") == CommandResult {}
+    expect run_command("{now} --since {older} --report")
+      == CommandResult { stdout: "grew\t600\tdocs/\n" }
+    map = shown("{now} --since {older}")
+    expect map.starts_with("/here/drive/docs/ ") and total_in(map) == "3.6 kB  +600 B"
+  })
+}
+
+// Returns what --report does with two listings.
+fn report_of(before: Str, now: Str, options: Str = "") -> CommandResult {
+  write_file("old.json", listing_of(before).encode())
+  write_file("new.json", listing_of(now).encode())
+  run_command("new.json --since old.json --report {options}".trim())
+}
+
+test "a skipped folder that has gone, come or was unreadable is no change" with scenarios {
+  scenarios.run(main, autostart: false, () => {
+    expect report_of("a=1 it/x=5", "a=1", "--skip it") == CommandResult {}
+    expect report_of("a=1 it!", "a=1") == CommandResult {}
+    expect report_of("a=1", "a=1 it!") == CommandResult {}
+    expect report_of("a/it/x=5 b/", "a/ b/it!") == CommandResult {}
+    expect report_of("a=1 it?", "a=1 it!") == CommandResult {}
+  })
+}
+
+test "a file with a skipped folder's name is compared as usual" with scenarios {
+  scenarios.run(main, autostart: false, () => {
+    expect report_of("it=5", "it!") == CommandResult { stdout: "shrank\t5\t./\n" }
+    expect report_of("it!", "it=5") == CommandResult { stdout: "grew\t5\t./\n" }
+  })
+}

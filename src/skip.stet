@@ -16,6 +16,10 @@ pub fn applies(names: Set<Text>, row: Row) -> Bool {
   row.found is :folder | :unreadable and names.has(row.name)
 }
 
+pub fn applies_in(saved: Listing, names: Set<Text>) -> Bool {
+  saved.rows.any(row => applies(names, row))
+}
+
 // Returns the listing that its scan would have made with these names.
 pub fn leave_out(saved: Listing, names: Set<Text>) -> Listing {
   var rows = List<Row>(), skipped_depth: Depth? = none
@@ -31,4 +35,9 @@ pub fn leave_out(saved: Listing, names: Set<Text>) -> Listing {
   }
 
   Listing { folder: saved.folder, scanned: saved.scanned, rows }
+}
+
+// The names of the folders that a listing has left out.
+pub fn skipped_in(saved: Listing) -> Set<Text> {
+  Set.of(saved.rows.filter_map(row => if row.found is :skipped { copy row.name } else { none }))
 }
