@@ -9,7 +9,11 @@ import ./tiles { Block }
 import ./tree { Node }
 
 // A tree, and when it was scanned.
-pub data Snapshot { top: Node, scanned: Moment }
+pub data Snapshot {
+  top: Node,
+  scanned: Moment,
+  no_longer_skipped: List<Text> = [],  // the names that it skipped and the newer scan didn't
+}
 
 // `warning` is a reason to think that the wrong listings are being compared.
 pub data Comparison {
@@ -90,6 +94,10 @@ pub fn App.comparing(now: Snapshot, take older: Snapshot) -> App {
 fn mismatch(now: Snapshot, older: Snapshot) -> Text? {
   if older.scanned > now.scanned { return "The --since listing is the newer of the two" }
   if older.top.name != now.top.name { return "The --since listing is of {older.top.name}" }
+  if not older.no_longer_skipped.is_empty() {
+    return "The --since listing skipped {older.no_longer_skipped.join(", ")}"
+  }
+
   none
 }
 

@@ -214,9 +214,14 @@ fn open_both(path: Path, names_to_skip: Set<Text>, older_file: Path) -> (Snapsho
   var older = snapshot_of(saved)
   now = open(path, names_to_skip)
 
-  // What's skipped now would otherwise seem to have been removed.
+  // A folder that only one scan skipped would otherwise seem to have been removed, or to be new.
   left_out = names_to_skip.union(skip.skipped_in(now))
-  if skip.applies_in(saved, left_out) { older = snapshot_of(skip.leave_out(saved, left_out)) }
+  unseen = skip.no_longer_skipped(saved, now)
+  if skip.applies_in(saved, left_out) or not unseen.is_empty() {
+    older = snapshot_of(skip.mark_unknown(skip.leave_out(saved, left_out), unseen))
+    older.no_longer_skipped = unseen.keys()
+  }
+
   (snapshot_of(now), older)
 }
 

@@ -9,7 +9,7 @@ import server/scenarios {
   CommandResult, HostProcess, becomes_true, check_all_or_nothing, main_host, read_file,
   read_file_bytes, run_command, start_command, write_file,
 }
-import ./samples { listing_of, other_files }
+import ./samples { all_nodes, listing_of, other_files, random_names, random_sketch }
 
 fn write_drive() {
   write_file("drive/docs/report.txt", "x".repeat(3000))
@@ -659,4 +659,43 @@ test "a file with a skipped folder's name is compared as usual" with scenarios {
     expect report_of("it=5", "it!") == CommandResult { stdout: "shrank\t5\t./\n" }
     expect report_of("it!", "it=5") == CommandResult { stdout: "grew\t5\t./\n" }
   })
+}
+
+test "a folder that only the older scan skipped is shown, but hasn't grown" with scenarios {
+  now = each("drive", "tue.json")
+  scenarios.run(main, autostart: false, () => {
+    write_snapshots()
+    expect run_command("drive --skip .snapshot --save mon.json") == CommandResult {}
+    grow_snapshots()
+    expect run_command("drive --save tue.json") == CommandResult {}
+    expect run_command("{now} --since mon.json --report") == CommandResult {
+      stdout: "grew\t600\tdocs/\nunknown\n",
+      stderr: "treemap: The --since listing skipped .snapshot\n",
+    }
+
+    process = start_and_wait("{now} --since mon.json", "The --since listing skipped .snapshot")
+    expect screen(process).starts_with("/here/drive/docs/ ")
+    top = press(process, "t")
+    expect total_in(top) == "17.6 kB  +600 B?" and top.contains("?.snapshot/")
+    expect not top.contains("≥") and not top.contains("▲.snapshot/")
+  })
+}
+
+test "whatever each scan skipped, a drive that stayed the same has no changes" (seed: u64)
+    with Fs, Disk, FileInfo, FileControl = FakeDisk.new() {
+  var rng = random.new(seed)
+  whole = listing_of(random_sketch(edit rng, 4))
+  now = skip.leave_out(whole, random_names(edit rng))
+  Fs.write_file("new.json", now.encode())
+  Fs.write_file("old.json", skip.leave_out(whole, random_names(edit rng)).encode())
+  names = random_names(edit rng)
+  app = compare("new.json", names, "old.json")
+  top = app.trail[0].value
+  expect all_nodes(top).all(node => node.growth?.bytes == 0)
+  expect app.comparison?.changes.lines.is_empty() == true
+
+  // What the older scan skipped hides nothing, and makes no size doubtful.
+  alone = skip.leave_out(now, names).to_tree()
+  expect top.bytes == alone.bytes and top.files == alone.files
+  expect top.is_complete == alone.is_complete
 }

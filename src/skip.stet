@@ -41,3 +41,18 @@ pub fn leave_out(saved: Listing, names: Set<Text>) -> Listing {
 pub fn skipped_in(saved: Listing) -> Set<Text> {
   Set.of(saved.rows.filter_map(row => if row.found is :skipped { copy row.name } else { none }))
 }
+
+// The names that the older scan skipped, but that the newer has a folder for.
+pub fn no_longer_skipped(older: Listing, now: Listing) -> Set<Text> {
+  names = skipped_in(older)
+  Set.of(now.rows.filter_map(row => if applies(names, row) { copy row.name } else { none }))
+}
+
+// Turns the skipped folders with these names into ones whose contents are unknown.
+pub fn mark_unknown(take saved: Listing, names: Set<Text>) -> Listing {
+  for edit row in saved.rows {
+    if row.found is :skipped and names.has(row.name) { row.found = :unreadable }
+  }
+
+  saved
+}
