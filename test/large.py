@@ -45,14 +45,14 @@ def play(arguments, steps):
         os.close(ours)
 
 
-def report(path, since):
+def report(path, since, *options):
     """Returns what --report writes to a file, and how many seconds of processor time it took."""
     started = os.times()
     with open("report.txt", "w") as out:
-        command = [PROGRAM, path, "--since", since, "--report"]
+        command = [PROGRAM, path, "--since", since, "--report", *options]
         subprocess.run(command, stdin=subprocess.DEVNULL, stdout=out, check=True, timeout=PATIENCE)
     ended = os.times()
-    print(f"{ended.elapsed - started.elapsed:5.2f} s  {path} --since {since} --report")
+    print(f"{ended.elapsed - started.elapsed:5.2f} s ", *command[1:])
     with open("report.txt") as printed:
         return printed.read(), sum(ended[2:4]) - sum(started[2:4])
 
@@ -102,6 +102,18 @@ def renamed_folder():
     assert printed == "moved\t50000000\tstore/\tnew\n" and seconds < 10
 
 
+def skipped_folders():
+    play(["--skip", "mail/", "new.json"], [("", "101,000,000 bytes in 1,000 files")])
+    assert report("new.json", "old.json", "--skip", "renders")[0] == ""
+
+    # Half a million folders are skipped, each by a name of its own.
+    rows = [{"depth": 1, "name": "data", "found": "folder"}]
+    rows += [{"depth": 2, "name": f"page{n}", "found": "skipped"} for n in range(500_000)]
+    save("skipped.json", "2027-01-01T00:00:00Z", rows)
+    printed, seconds = report("skipped.json", "data.json")
+    assert printed == "" and seconds < 10
+
+
 def through_a_pipe():
     os.mkfifo("pipe")
     writer = subprocess.Popen(["sh", "-c", "exec cat old.json > pipe"])
@@ -137,6 +149,7 @@ def deep_folder():
             ("", "explains 100% of the 7.0 kB of growth seen"),
             ("t", "7,000 bytes in 1 file, plus what couldn't be read"),
         ])
+        assert report("deep", "empty.json", "--skip", "d")[0] == ""
     finally:
         subprocess.run(["rm", "-rf", "deep"], check=True)
 
@@ -149,6 +162,8 @@ def deep_line():
     save("nothing.json", "2027-01-01T00:00:00Z", [])
     assert report("after.json", "nothing.json")[0] == "grew\t9\td/\tnew\n"
     assert report("after.json", "before.json")[0] == f"grew\t8\t{'d/' * (MAX_LEVELS - 1)}\n"
+    assert report("after.json", "before.json", "--skip", "f")[0].startswith("grew\t8\t")
+    assert report("after.json", "before.json", "--skip", "d")[0] == ""
     play(["after.json", "--since", "before.json"], [
         ("", "explains 100%"),
         ("tc", "grew 8 B 100% …"),
@@ -158,6 +173,7 @@ def deep_line():
 
 million_files()
 renamed_folder()
+skipped_folders()
 through_a_pipe()
 deep_folder()
 deep_line()
