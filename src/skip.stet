@@ -17,7 +17,7 @@ pub fn applies(names: Set<Text>, row: Row) -> Bool {
 }
 
 pub fn applies_in(saved: Listing, names: Set<Text>) -> Bool {
-  saved.rows.any(row => applies(names, row))
+  not names.is_empty() and saved.rows.any(row => applies(names, row))
 }
 
 // Returns the listing that its scan would have made with these names.
@@ -45,6 +45,7 @@ pub fn skipped_in(saved: Listing) -> Set<Text> {
 // The names that the older scan skipped, but that the newer has a folder for.
 pub fn no_longer_skipped(older: Listing, now: Listing) -> Set<Text> {
   names = skipped_in(older)
+  if names.is_empty() { return names }
   Set.of(now.rows.filter_map(row => if applies(names, row) { copy row.name } else { none }))
 }
 
