@@ -34,6 +34,14 @@ type Progress {
 }
 
 fn Progress.visit(edit self, entry: WalkEntry) -> file_trees.WalkAction {
+  // The walk is kept out of a named folder, and out of no other unless it's too deep.
+  claim if entry.event is :found(:folder) {
+    is_named = @names_to_skip.has(system.decode_file_name(entry.name))
+    if is_named or entry.depth == listing.max_levels { result is :skip } else { result is :enter }
+  }
+
+  claim identical(@names_to_skip, old @names_to_skip)
+
   match entry.event {
     :found(:folder) if entry.depth == listing.max_levels => {
       @add(entry, :unreadable)

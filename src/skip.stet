@@ -20,14 +20,67 @@ pub fn applies_in(saved: Listing, names: Set<Text>) -> Bool {
   not names.is_empty() and saved.rows.any(row => applies(names, row))
 }
 
+spec fn is_named_folder(row: Row, names: Set<Text>) -> Bool {
+  names.has(row.name) and row.found is not (:file(_) | :unmeasured | :skipped)
+}
+
+// The row at `above` is a named folder's, and those after it, up to `end`, are all in that folder.
+spec fn encloses(rows: [Row], names: Set<Text>, above: Int, end: Int) -> Bool {
+  folder = rows.get(above) else return false
+  is_named_folder(folder, names)
+    and every at in 0..rows.size { not (above < at < end) or rows[at].depth > folder.depth }
+}
+
+spec fn is_inside(rows: [Row], names: Set<Text>, at: Int) -> Bool {
+  any above in 0..at { encloses(rows, names, above, at + 1) }
+}
+
+// The rows before `end` that are in no named folder, with each named folder marked as skipped.
+spec fn outside(rows: [Row], names: Set<Text>, end: Int) -> [Row] {
+  decreases end
+
+  row = rows.get(end - 1) else return []
+  earlier = outside(rows, names, end - 1)
+  if is_inside(rows, names, end - 1) { return earlier }
+  earlier + [if is_named_folder(row, names) { Row { ..row, found: :skipped } } else { row }]
+}
+
 // Returns the listing that its scan would have made with these names.
 pub fn leave_out(saved: Listing, names: Set<Text>) -> Listing {
+  claim result.folder == saved.folder and result.scanned == saved.scanned
+  claim result.rows == outside(saved.rows, names, saved.rows.size)
+
+  // No named folder is left, nothing becomes unknown, and without such a folder nothing changes.
+  claim every row in result.rows { not is_named_folder(row, names) }
+  claim if listing.is_all_read(saved.rows) { listing.is_all_read(result.rows) }
+  claim if every row in saved.rows { not is_named_folder(row, names) } { result == saved }
+
   var rows = List<Row>(), skipped_depth: Depth? = none
-  for row in saved.rows {
+  spec var skipped_at = 0
+  for at, row in saved.rows {
+    invariant rows == outside(saved.rows, names, at)
+    invariant if skipped_depth is some(depth) {
+      0 <= skipped_at < at
+        and saved.rows[skipped_at].depth == depth
+        and encloses(saved.rows, names, skipped_at, at)
+    }
+
+    invariant every above in 0..at {
+      not encloses(saved.rows, names, above, at)
+        or (skipped_depth is some(depth) and depth <= saved.rows[above].depth)
+    }
+
+    invariant every kept in rows { not is_named_folder(kept, names) }
+    invariant if listing.is_all_read(saved.rows) { listing.is_all_read(rows) }
+    invariant if every any_row in saved.rows { not is_named_folder(any_row, names) } {
+      rows == saved.rows[..at]
+    }
+
     if skipped_depth is some(depth) and row.depth > depth { continue }
     if applies(names, row) {
       rows.push(Row { ..row, found: :skipped })
       skipped_depth = row.depth
+      spec skipped_at = at
     } else {
       rows.push(row)
       skipped_depth = none
