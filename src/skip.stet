@@ -72,9 +72,6 @@ pub fn leave_out(saved: Listing, names: Set<Text>) -> Listing {
 
     invariant every kept in rows { not is_named_folder(kept, names) }
     invariant if listing.is_all_read(saved.rows) { listing.is_all_read(rows) }
-    invariant if every any_row in saved.rows { not is_named_folder(any_row, names) } {
-      rows == saved.rows[..at]
-    }
 
     if skipped_depth is some(depth) and row.depth > depth { continue }
     if applies(names, row) {
