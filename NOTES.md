@@ -44,6 +44,8 @@
 - Just what would be shown with a slash is skipped. An unknown item that may be a file stays.
 - A listing has a row for each folder that was skipped, and nothing for a name that matched none.
 - A name that's skipped in PATH, by `--skip` or when it was saved, is skipped in the older listing.
+- If a name that the older listing skipped is on a folder that's shown now, the folders that it
+  skipped by that name count as unread then, with a warning. Otherwise they're left out of both.
 - A listing that's damaged inside a folder is refused even if that folder is skipped.
 - A name ends in a slash just if the scan knew it to be a folder. A listing from an earlier version
   doesn't say which unknown items are files, so they all have one.

@@ -11,6 +11,7 @@ Build it with `stet build -o treemap`, and then:
     ./treemap monday.json                      # show a saved listing
     ./treemap src --since monday.json          # show what has grown since then
     ./treemap src --since monday.json --report # print the list of changes, with no terminal needed
+    ./treemap src --skip .snapshot             # leave out every folder with that name
 
 A listing can stand in for the folder with `--since` too. Save one each night, and there's always
 something to compare with.
@@ -67,7 +68,7 @@ it, and not yet on a line, is at least 5% of its group.
 | `new`, `removed` | the folder is known to be new or gone, and its line has all that's in it |
 | `rest` | what isn't on the line of a folder inside it |
 | `elsewhere` | what's left, including the losses of a folder that a scan couldn't wholly read |
-| `unknown` | a scan couldn't read something, so changes may be missing |
+| `unknown` | a scan couldn't read something, or only the older one skipped it, so changes may be missing |
 
 `--report` prints the same lines, with tabs between the group, the exact bytes, the path and any
 mark. The top is `./`, and an empty list prints nothing. A name is escaped with `\\`, `\t`, `\n` and
@@ -83,6 +84,33 @@ at another, with the same name and size. No contents are compared, so:
   moved, and the amount that the jump says was moved in can be off.
 - A move from a place that can't be read now, or couldn't be before, looks like growth. A move to
   such a place looks like a loss.
+
+## Skipping folders
+`--skip NAME` leaves out every folder with that name, at any depth. Give it once for each name, with
+any of the other options. This nightly job ignores the drive's own copies, and a folder that can
+never be read:
+
+    treemap /drive --skip .snapshot --skip lost+found --save today.json &&
+      treemap today.json --since yesterday.json --report | mail -s "What grew" me &&
+      mv today.json yesterday.json
+
+On the first day, save yesterday.json by hand.
+
+- The scan doesn't enter a skipped folder. It has no rectangle, adds to no size or count, and is
+  never unknown, even if it couldn't have been read.
+- The whole name must match, in case too, and there are no patterns. One final slash is ignored. A
+  name that's then empty or has a slash is a wrong command line, but one that matches nothing is
+  fine. Write a name that starts with a dash as `--skip=-old`.
+- Files, links and PATH itself are never skipped. Nor is an unknown item that may be a file.
+- A listing remembers which folders were skipped, so it opens without the names. If PATH is a
+  listing, `--skip` leaves folders out of what's shown, and doesn't change the file.
+
+With `--since`, the two scans needn't have skipped the same folders:
+
+| Skipped | What happens |
+|-|-|
+| by `--skip`, or when PATH was saved | it's left out of both, so it hasn't shrunk or been removed |
+| only in the older listing | it's shown, its growth is unknown, and a warning names it |
 
 ## What `--save` replaces
 It writes an ordinary file only if that doesn't exist yet, is empty or is a listing. Any other, or
@@ -115,7 +143,9 @@ listing is being written, is still lost.
   so the jump can blame the new name. Its line then says how much was moved in, and the list of
   changes keeps these apart.
 - **A listing from an earlier version** shows a file that it couldn't measure with a folder's slash.
-  An earlier version can't open a new listing that has such a file.
+  `--skip` takes it for a folder too. An earlier version can't open a new listing that has such a
+  file, or a skipped folder.
+- **A move into or out of a skipped folder** is a loss or a gain, since nothing in there is seen.
 
 ## What's proved, and where each proof stops
 - **The rectangles** fill the map, and a folder with room has its contents fill the inside of its
@@ -150,9 +180,16 @@ listing is being written, is still lost.
 - **The arrows'** steps lead from any rectangle of a map to any other, and on a map of 32 cells or
   more, a gathered block opens into at least two. No move, zoom or resize changes the tree. That
   the keys and the selection follow those steps, and so reach every file, is only tested.
-- **A listing** reads back as it was saved, and each row is in the tree at its own path, with its
-  size or marked unreadable. Rows are refused if one is in no folder, a folder has a name twice or
-  the total is over 9.2 EB, and never otherwise. Refusing text that isn't a listing is only tested.
+- **A listing** reads back as it was saved, and each row but a skipped one is in the tree at its own
+  path, with its size or marked unreadable. Rows are refused if one is in no folder, a folder has a
+  name twice or the total is over 9.2 EB, and never otherwise. Refusing text that isn't a listing is
+  only tested.
+- **Skipping.** The step that skips folders in a listing marks each named folder, drops the rows
+  inside it, and keeps every other row once and in order. With no such folder, it changes nothing.
+  A skipped row adds no bytes or files, and makes no size "at least". A scan tells its walk to stay
+  out of each named folder that it finds, and to enter any other that isn't too deep. That the walk
+  then looks at nothing inside, the rows that a scan makes, that a skipped row has no rectangle,
+  which names these steps are given, and comparing scans that skipped differently are only tested.
 - **Nothing is written** without `--save`. With it, there's at most one save, to that file, of a
   finished scan's listing. Its rows are checked on every save, as they are when it's opened. That
   the file then holds that listing, or else the last one whole, is only tested, with kills, power
@@ -176,6 +213,7 @@ runtime also denies any file but PATH and those named by `--since` and `--save`,
 last be changed.
 
 Two listings of a million files each open in about a second, or about four if every file has
-moved, in under 600 MB of memory. A file that isn't a listing by the rule above is refused in under
-50 MB, however large it is. One that's damaged past its beginning is read whole first, and what comes
-from a pipe is kept until the rule can tell.
+moved, in under 600 MB of memory. Skipping folders in them adds about half a second.
+A file that isn't a listing by the rule above is refused in under 50 MB, however large it is. One
+that's damaged past its beginning is read whole first, and what comes from a pipe is kept until the
+rule can tell.
