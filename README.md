@@ -148,64 +148,70 @@ listing is being written, is still lost.
 - **A move into or out of a skipped folder** is a loss or a gain, since nothing in there is seen.
 
 ## What's proved, and where each proof stops
-- **The rectangles** fill the map, and a folder with room has its contents fill the inside of its
-  border. No cell is covered twice, left out or outside. Each rectangle, at any depth, is drawn on
-  a frame of its size at its corner. What's put in those frames, and their order, is only tested.
-- **The totals.** A tree has the bytes and the number of the listing's files, and each folder's are
-  the sum of its contents. The rectangles in the map or in a folder add up to its bytes exactly,
-  and each of its items is in just one of them, as itself or gathered. Printing the numbers is only
+Three things are only tested, and the rules below depend on them:
+- **The scan:** that it finds each file and its size, and notices what it can't read. The proofs
+  start from the listing that it makes, so they don't cover a drive that changes during a scan.
+- **The screen and the keys:** that each key does its job, that the map fits the terminal, and how
+  labels, numbers and colors finally appear, there or in `--report`.
+- **The command line:** which listing is taken as the older, which names are skipped, and the exit
+  codes.
+
+Given those, these rules are proved:
+- **The rectangles fill the map.** No cell is covered twice, left out or outside it. The same goes
+  for the contents that are drawn inside a folder's border. Every rectangle is drawn at its own place
+  and size. That a folder is drawn before its contents, so as not to hide them, is only tested.
+- **The totals are exact.** The top folder has the bytes and the number of the listing's files, and
+  each folder has the sum of its contents. A folder's rectangles add up to its bytes, and each of its
+  items is in just one of them, as itself or gathered.
+- **Growth is measured against the same path** in the older scan, for every item. If both scans read
+  all of the item, its growth is the difference in size. Otherwise it's what's known to have come,
+  less what's known to have gone, and counts as inexact. A gathered block has its items' sum.
+- **What's unknown is never shown as having shrunk.** If either scan couldn't read all of an item, its
+  mark starts with `?`, and it isn't given the blue for shrinking. Unless it was seen to grow, it has
+  no `▲` and no change beside its size, and with `--since` it's violet and its change is called
+  unknown. On its rectangle, a size that may be too low has `≥` or reads "unknown". That the line
+  below the map says so too is only tested.
+- **The jump goes to the deepest folder that explains most of the growth.** That folder grew by more
+  than half as much as each folder around it, the top included, and none inside it did. If several
+  branches have such a folder, the jump follows one that grew most. If the total didn't grow, it goes
+  to the top. What's selected there, and the line that explains the jump, are only tested.
+- **The list of changes adds up.** The `grew`, `shrank` and `moved` lines add up to the gains, losses
+  and moves that were found. Each move pairs a gone file with a new one of the same name and size.
+  That `grew` less `shrank` is the top's growth is checked on every comparison. Finding the changes
+  and the moves, counting each once and in the right folder, and each line's bytes, path, mark and
+  order are only tested.
+- **The list doesn't blame what couldn't be read.** Where a path is taken as unread in either scan,
+  no file at that path counts as new, gone or changed. Only a folder that's taken as wholly read gets
+  a `shrank` line. Working out which those are, and ending the list with `unknown`, are only tested.
+- **A folder only gets a line** if it has at least 5% of its group, and isn't directly inside a new or
+  removed folder. That every such folder gets one is only tested.
+- **The arrows can reach every outer rectangle** from any other. On a map of 32 cells or more, a
+  gathered block opens into at least two. No move, zoom or resize changes the scan's data. That you
+  can get to every file this way is only tested.
+- **A listing's text reads back as it was saved.** Each item in it that wasn't skipped keeps its path,
+  and its size or its mark as unreadable. Its items are refused if one is in no folder, a folder has
+  a name twice or the total is over 9.2 EB, and never otherwise. Telling a listing from any other
+  file is only tested, both that a good one is let in and that anything else is refused.
+- **Skipping leaves out the named folders, and nothing else.** When it's applied to a listing, each
+  named folder loses its contents, and everything else is kept as it was. A skipped folder adds no
+  bytes or files, and makes no size "at least". A scan decides to stay out of each named folder, and
+  to enter any other that isn't too deep. These are only tested: that the scan then looks at nothing
+  inside, that skipping is applied to each listing that needs it, that a skipped folder has no
+  rectangle, and comparing scans that skipped different folders.
+- **Nothing is written without `--save`.** With it, only a finished scan's listing is saved, and only
+  to that file. Its items are checked on every save, as they are when it's opened. That the file then
+  holds the new listing or the old one, whole, is only tested, with kills, power cuts and a failure of
+  each disk call.
+- **`--save` looks at a file before replacing it,** both before the scan and after it. It only
+  replaces an ordinary file that it took to be empty or a listing. As above, telling that is only
   tested.
-- **The growth** of every item, at any depth, is measured against the same path in the older scan.
-  If both scans read all of it, that's the difference in size. Otherwise it isn't exact, and is
-  what's known to have come less what's known to have gone. A gathered block has its items' sum.
-- **Unknown isn't shrunk.** If either scan couldn't read all of an item, its mark starts with `?`,
-  and its color isn't the blue. Unless it was seen to grow, it has no `▲` and no change beside its
-  size, the line about its change says "unknown", and with `--since` it's the violet. A size that
-  may be too low says so. The amounts, lightening those colors, cutting labels to fit and putting
-  them on the screen are only tested.
-- **The jump,** at the start and on each later one, goes to a folder with more than half the growth
-  of each folder around it, the top included, and with no such folder below it. If several branches
-  have one, it follows one that grew most. If the total didn't grow, it goes to the top. What's
-  selected there, and the line that explains it, are only tested.
-- **The list adds up.** Given each folder's change and the moves, the `grew` lines add up to the
-  gains, `grew` less `shrank` is the sum of the changes, and the `moved` lines add up to the moves.
-  That `grew` less `shrank` is the top's growth is checked on every comparison. Each move is between
-  a gone file and a new one of the same name and size. Finding the changes, pairing as many files as
-  possible and each just once, taking a move out of the right folders, and which line has which
-  bytes are only tested, against a plain model.
-- **Unread isn't lost.** The step that compares one path finds no file come, gone or changed there
-  if either scan couldn't read it. A folder that's chosen for a line has 5% of its group, isn't
-  directly inside a new or removed one, and for `shrank` was noted as wholly read. Noting that,
-  telling which paths were unread, and the lines' paths, marks and order are only tested.
-- **The arrows'** steps lead from any rectangle of a map to any other, and on a map of 32 cells or
-  more, a gathered block opens into at least two. No move, zoom or resize changes the tree. That
-  the keys and the selection follow those steps, and so reach every file, is only tested.
-- **A listing** reads back as it was saved, and each row but a skipped one is in the tree at its own
-  path, with its size or marked unreadable. Rows are refused if one is in no folder, a folder has a
-  name twice or the total is over 9.2 EB, and never otherwise. Refusing text that isn't a listing is
-  only tested.
-- **Skipping.** The step that skips folders in a listing marks each named folder, drops the rows
-  inside it, and keeps every other row once and in order. With no such folder, it changes nothing.
-  A skipped row adds no bytes or files, and makes no size "at least". A scan tells its walk to stay
-  out of each named folder that it finds, and to enter any other that isn't too deep. That the walk
-  then looks at nothing inside, the rows that a scan makes, that a skipped row has no rectangle,
-  which names these steps are given, and comparing scans that skipped differently are only tested.
-- **Nothing is written** without `--save`. With it, there's at most one save, to that file, of a
-  finished scan's listing. Its rows are checked on every save, as they are when it's opened. That
-  the file then holds that listing, or else the last one whole, is only tested, with kills, power
-  cuts and a failure of each disk call.
-- **A file is judged before it's replaced.** Before the scan, and again before the save, an ordinary
-  file at that path has been opened and judged to be empty or a listing. The judging itself, by the
-  rule above, is only tested.
 
 ## What else is only tested
 - That areas are close to sizes and shapes are close to square, and which items are gathered.
-- The scan, including noticing what can't be read, and that just folders get a slash. Denied folders
-  and failed calls are on a fake disk.
+- That just folders get a slash. The tests of denied folders and failed calls use a fake disk.
 - That an indented or reordered listing opens, and the memory that it takes to refuse a file.
 - That borders and labels can be seen with 16 colors, and that the screen follows a resize.
-- The list's screen and keys, the text of `--report`, and how much the jump says was moved in.
-- The command line, including which listing is taken as the older, and the exit codes.
+- How much the jump says was moved in.
 
 ## What's checked as it runs
 Overflow and indexes are checked as it runs, and the proofs are about the calls that return. The
