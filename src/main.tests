@@ -699,3 +699,84 @@ test "whatever each scan skipped, a drive that stayed the same has no changes" (
   expect top.bytes == alone.bytes and top.files == alone.files
   expect top.is_complete == alone.is_complete
 }
+
+fn write_live() {
+  write_file("live/a/empty", "")
+  write_file("live/video/film", "x".repeat(5_000_000))
+}
+
+// Holds the command up in the folder `slow`, and makes the change meanwhile.
+fn run_during(arguments: Str, slow: Str, change: fn(edit FakeDisk)) -> CommandResult {
+  main_host().set_disk_fault(:stalled(slow))
+  process = start_command(arguments)
+  expect process.wait_for_exit(1s) is none
+  main_host().edit_disk(disk => change(edit disk))
+  main_host().set_disk_fault(:ok)
+  exit_code = process.wait_for_exit(1s) else panic("it didn't end")
+  CommandResult { exit_code, stdout: process.stdout(), stderr: process.stderr() }
+}
+
+fn rename_on(edit disk: FakeDisk, from: Path, to: Path) {
+  with Fs, Disk, FileInfo, FileControl = edit disk {
+    expect Fs.rename(:path(from), :path(to)) is :done
+  }
+}
+
+const one_unknown = "treemap: couldn't read 1 item, saved as unknown\n"
+
+test "a folder that's renamed during a scan is unknown, and hasn't been removed" with scenarios {
+  scenarios.run(main, autostart: false, () => {
+    write_live()
+    expect run_command("live --save mon.json") == CommandResult {}
+    saved = run_during("live --save tue.json", "live/a", disk => {
+      rename_on(edit disk, "live/video", "live/videos")
+    })
+
+    expect saved == CommandResult { stderr: one_unknown }
+    expect run_command("tue.json --since mon.json --report")
+      == CommandResult { stdout: "unknown\n" }
+
+    main_host().edit_disk(disk => rename_on(edit disk, "live/videos", "live/video"))
+    reported = run_during("live --since mon.json --report", "live/a", disk => {
+      rename_on(edit disk, "live/video", "live/videos")
+    })
+
+    expect reported == CommandResult { stdout: "unknown\n" }
+  })
+}
+
+test "a folder that's moved ahead of a scan is counted once" with scenarios {
+  scenarios.run(main, autostart: false, () => {
+    write_live()
+    write_file("live/0/big", "x".repeat(7_000_000))
+    main_host().edit_disk(disk => { disk.folders["live/z"] = true })
+    expect run_command("live --save mon.json") == CommandResult {}
+    saved = run_during("live --save tue.json", "live/a", disk => {
+      rename_on(edit disk, "live/0", "live/z/0")
+    })
+
+    expect saved == CommandResult { stderr: one_unknown }
+    map = shown("tue.json")
+    expect total_in(map) == "≥12.0 MB" and map.contains("?0/")
+    expect run_command("tue.json --since mon.json --report")
+      == CommandResult { stdout: "grew\t7000000\tz/0/\tnew\nunknown\n" }
+  })
+}
+
+test "files that come or go, new folders and skipped ones make nothing unknown" with scenarios {
+  scenarios.run(main, autostart: false, () => {
+    write_live()
+    write_file("live/note", "")
+    main_host().edit_disk(disk => { disk.folders["live/tmp"] = true })
+    expect run_command("live --skip tmp --save mon.json") == CommandResult {}
+    saved = run_during("live --skip tmp --save tue.json", "live/a", disk => {
+      _ = disk.files.swap_remove("live/note")
+      _ = disk.folders.swap_remove("live/tmp")
+      disk.write_file("live/new_file", "")
+      disk.folders["live/new_folder"] = true
+    })
+
+    expect saved == CommandResult {}
+    expect run_command("tue.json --since mon.json --report") == CommandResult {}
+  })
+}
