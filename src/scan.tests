@@ -212,3 +212,100 @@ test "skipping in a scan is the same as skipping in its listing" (seed: u64) {
   names = random_names(edit rng)
   expect scan("top", names, _ => {}).rows == skip.leave_out(scan("top", Set(), _ => {}), names).rows
 }
+
+// Each row's path, as in "top/a/b", and what was found there.
+fn by_path(listed: [Row]) -> Map<Text, Found> {
+  var found = Map<Text, Found>(), names: List<Text> = ["top"]
+  for row in listed {
+    names.truncate(row.depth)
+    names.push(row.name)
+    found[names.join("/")] = row.found
+  }
+
+  found
+}
+
+fn is_below(path: Str, folder: Str) -> Bool { path.starts_with("{folder}/") }
+
+fn on_disk(path: Str) -> Path { system.any_path(path) }
+
+// No two files have the same name, so one that's counted twice shows.
+fn fill_with_unique_files(edit rng: random.Rng, folder: Str, levels: Size) {
+  Fs.write_file("{folder}/b{Fs.files.size}", "abc")
+  for name in ["a", "b", "c"] {
+    if levels > 0 and rng.chance(0.7) {
+      fill_with_unique_files(edit rng, "{folder}/{name}", levels - 1)
+    }
+  }
+}
+
+// Moves or removes the folder, and may put something else in its place.
+fn take_away(edit rng: random.Rng, folder: Str, destination: Str) {
+  if rng.chance(0.2) {
+    io.remove_tree(on_disk(folder))
+    return
+  }
+
+  io.rename(on_disk(folder), on_disk("{destination}/{folder.replace("/", "-")}"))
+  match rng.below(6) {
+    0 => io.make_folders(on_disk(folder))
+    1 => io.save(on_disk(folder), "abc")
+    2 => file_details.make_symlink("nowhere", on_disk(folder))
+    else => {}
+  }
+}
+
+fn add_and_remove(edit rng: random.Rng, path: Str, found: Found) {
+  if found is :file(_) {
+    io.remove(on_disk(path))
+    if rng.chance(0.5) { io.make_folders(on_disk(path)) }
+  } else if rng.chance(0.5) {
+    io.save(on_disk("{path}/{path.replace("/", "+")}"), "abc")
+  } else {
+    io.make_folders(on_disk("{path}/new"))
+  }
+}
+
+test "whatever changes during a scan, just the subfolders that left around it are unknown" (
+  seed: u64,
+) {
+  var rng = random.new(seed)
+  fill_with_unique_files(edit rng, "top", 3)
+  names = if rng.chance(0.3) { random_names(edit rng) } else { Set<Text>() }
+  before = by_path(scan("top", names, _ => {}).rows)
+  paths = before.keys()
+
+  // The changes come as the scan reaches this row, so it's inside each folder around that.
+  moment = rng.below(paths.size)
+  leaving = before.filter_map((path, found) => {
+    is_watched = is_below(paths[moment], path.cut_last('/').0)
+    if found is not :file(_) and is_watched and rng.chance(0.3) { copy path } else { none }
+  })
+
+  staying = paths.filter(path => not leaving.any(left => path == left or is_below(path, left)))
+  destinations = ["top"] + staying.filter(path => before[path] is not :file(_))
+  touched = staying.filter(_ => rng.chance(0.2))
+  scanned = scan("top", names, count => if count == moment and not Fs.files.has("changed") {
+    Fs.write_file("changed", "")
+    for path in touched { add_and_remove(edit rng, path, before[path]) }
+    for path in reverse leaving {
+      take_away(edit rng, path, destinations[rng.below(destinations.size)])
+    }
+  })
+
+  expect Fs.files.has("changed") and scanned.to_tree() succeeds
+  after = by_path(scanned.rows)
+  for path, found in before {
+    if leaving.any(left => is_below(path, left)) {
+      expect not after.has(path)
+    } else if leaving.has(path) and found is :folder {
+      expect after.get(path) == :unreadable
+    } else if not (touched.has(path) and found is :file(_)) {
+      expect after.get(path) == found
+    }
+  }
+
+  expect after.all((path, found) => not found.is_unknown() or leaving.has(path))
+  files = scanned.rows.filter(row => row.found is :file(_) and row.name.size > 1)
+  expect Set.of(files.map(row => copy row.name)).size == files.size
+}
