@@ -41,8 +41,8 @@ test "if the disk doesn't say what an item is, it's only taken for a folder once
     ("folder", :folder),
   ]
   entries = kinds.map(((name, kind)) => unix.Entry { name: name.bytes, kind })
-  FileInfo.read_folder.answer_next(:ok(entries))
   FileInfo.read_names.answer_next(:ok(entries))
+  FileInfo.read_names.answer_next(:ok([]))
   expect rows() == listing_of("closed? file=? folder?").rows
 }
 
