@@ -8,7 +8,7 @@
 1. The rectangles fill their parent. No cell is covered twice, left out or outside it.
 2. No byte outside the skipped folders is lost or counted twice. A folder's total is the sum of its
    files, and the blocks on the screen add up to it, with the files that are too small to draw
-   gathered into one.
+   gathered into one. README.md names the changes during a scan that can get past this.
 3. What couldn't be read or measured is marked unknown, and neither it nor a folder around it is
    ever reported as having shrunk.
 4. The jump lands on the deepest folder that explains most of the growth.
@@ -26,6 +26,9 @@
 12. The scan looks at nothing inside a skipped folder.
 13. Where nothing is skipped, `--skip` changes no answer.
 14. A folder never seems to have grown, shrunk, come or gone just because only one scan skipped it.
+15. A subfolder that leaves a folder while the scan is inside that folder is never reported as having
+    shrunk or been removed by that scan, and is never counted twice.
+16. If the drive doesn't change during a scan, nothing is taken to have left.
 
 ## Other rules
 - A listing is in this program's own format, as `--save` writes it. The output of `du` isn't read.
@@ -38,6 +41,10 @@
 - A scan follows no link but PATH itself, and counts a link's own length. It enters mounted disks.
   A folder has no size of its own. Units are decimal, and times are in UTC.
 - A file that can't be measured is unknown. So is a folder 10,000 levels down, which isn't entered.
+- A skipped folder that leaves during a scan keeps its row, as skipped.
+- A folder that takes a file's place before the scan gets to that name is read like any other.
+- On a disk that lists names without their kinds, an item that goes before it's examined is unknown,
+  since it may have been a folder.
 - `--skip NAME` leaves out every folder below PATH with exactly that name, from a scan or a listing.
   It has no rectangle, size or files, and isn't unknown, even if it couldn't have been read.
 - One final slash on NAME is dropped. If what's left is empty or has a slash, the exit code is 2.

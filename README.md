@@ -112,6 +112,30 @@ With `--since`, the two scans needn't have skipped the same folders:
 | by `--skip`, or when PATH was saved | it's left out of both, so it hasn't shrunk or been removed |
 | only in the older listing | it's shown, its growth is unknown, and a warning names it |
 
+## If the drive changes during a scan
+**If a subfolder leaves a folder while the scan is inside that folder, it's unknown** under its old
+name, with nothing in it, as a denied folder is. It leaves if it's renamed, moved or deleted, even if
+something else takes its name. The scan is inside PATH throughout, and inside any other folder until
+it has finished all that's below it. Files that come or go, new folders and skipped folders make
+nothing unknown.
+
+These still go unnoticed:
+- **A folder that's moved while the scan isn't inside the folder that held it.** The scan goes in
+  order of name. What moves from a place that it has yet to reach to one that it has already listed
+  is missed, and looks removed. What moves the other way is counted twice.
+- **A file that's renamed or moved** can be missed or counted twice too.
+- **What's added to a folder after the scan has listed it** is left for the next scan, as is a
+  change to a file that it has measured, and a removal from a folder that it has finished.
+- **A subfolder that leaves in the moment that its folder's names are being read,** so that the scan
+  never learns its name.
+- **A subfolder that leaves and comes back,** if the scan doesn't miss it or meet it elsewhere in
+  between. It's counted once, as if it had stayed.
+- **A subfolder that's deleted and made again,** if it gets its old inode and the disk doesn't say
+  when folders were made. The new one is taken for the old.
+
+On a disk that doesn't keep a folder's inode, or where one is mounted during the scan, a subfolder
+can seem to have left when its folder has only gained or lost another item. It's then unknown.
+
 ## What `--save` replaces
 It writes an ordinary file only if that doesn't exist yet, is empty or is a listing. Any other, or
 one that it can't read, is left as it was, and it exits with 1 before it scans. A link is judged by
@@ -149,8 +173,8 @@ listing is being written, is still lost.
 
 ## What's proved, and where each proof stops
 Three things are only tested, and the rules below depend on them:
-- **The scan:** that it finds each file and its size, and notices what it can't read. The proofs
-  start from the listing that it makes, so they don't cover a drive that changes during a scan.
+- **The scan:** that it finds each file and its size, and notices what it can't read and a subfolder
+  that leaves. The proofs start from the listing that it makes.
 - **The screen and the keys:** that each key does its job, that the map fits the terminal, and how
   labels, numbers and colors finally appear, there or in `--report`.
 - **The command line:** which listing is taken as the older, which names are skipped, and the exit

@@ -1,6 +1,6 @@
 // The way from the scanned folder down to the one that the scan is in. It goes by open handles, so
 // it follows no link, and stays in a folder even if that's moved.
-import system { FileId, FsError, OpenFile }
+import system { FileId, FileTime, FsError, OpenFile }
 import unix { Entry, FileInfo, Metadata }
 
 // A tree can have more levels than a program can have open files.
@@ -10,20 +10,25 @@ type Step { name: List<u8>, metadata: Metadata }
 
 pub type Descent {
   top: FileId,
+  top_changed: FileTime,
   steps: List<Step> = [],
   handles: Deque<OpenFile> = Deque(),  // for the last steps. The others are opened again if needed
 }
 
 // The caller keeps `top` open.
-pub fn Descent.new(top: OpenFile) -> Descent { Descent { top: top.id() } }
+pub fn Descent.new(top: OpenFile) -> Descent {
+  Descent { top: top.id(), top_changed: examine(top).changed }
+}
 
 // How far below the top the current folder is.
 pub fn Descent.depth(self) -> Size { @steps.size }
 
-pub fn Descent.enter(edit self, name: [u8]) {
+// Returns the metadata of the folder that it went into.
+pub fn Descent.enter(edit self, name: [u8]) -> Metadata {
   @reopen()
   metadata = @open(name)
   @steps.push(Step { name, metadata })
+  metadata
 }
 
 pub fn Descent.leave(edit self) {
@@ -58,6 +63,29 @@ pub fn Descent.metadata_of(edit self, name: [u8]) -> Metadata {
   }
 }
 
+// Returns when a subfolder of the current folder was made, if the disk says.
+pub fn Descent.birth_of(edit self, name: [u8]) -> FileTime? {
+  _ = @enter(name) catch _ { return none }
+  answer = FileInfo.id_of(@innermost())
+  @leave()
+  :ok(identity) = answer else return none
+  FileTime.from_nanos(try identity.created)
+}
+
+// Returns whether the current folder may have gained or lost an item since it was entered.
+pub fn Descent.may_have_changed(edit self) -> Bool {
+  @reopen() catch _ { return true }
+  now = examine(@innermost()) catch _ { return true }
+  now.changed != (@steps.last()?.metadata.changed else @top_changed)
+}
+
+fn examine(folder: OpenFile) -> Metadata {
+  match FileInfo.stat_of(folder) {
+    :ok(metadata) => metadata
+    :failed(reason) => fail reason
+  }
+}
+
 fn Descent.innermost(self) -> FileId { @handles.last()?.id() else @top }
 
 // Opens a folder in the innermost one that's open, and keeps its handle.
@@ -65,7 +93,7 @@ fn Descent.open(edit self, name: [u8]) -> Metadata {
   loop {
     match Disk.open(:below(@innermost(), concat([name, "/"])), :read, :default) {
       :ok(handle) => {
-        :ok(metadata) = FileInfo.stat_of(handle) else fail FsError.other
+        metadata = examine(handle)
         @handles.push_back(handle)
         if @handles.size > most_handles { _ = @handles.pop_front() }
         return metadata

@@ -8,8 +8,8 @@ fn down_and_back(top: io.Folder) -> Descent {
   Fs.write_file("top/a/x", "abc")
   Fs.write_file("top/a/{"d/".repeat(most_handles)}y", "")
   var descent = Descent.new(top.handle)
-  descent.enter("a")
-  for _ in 0..most_handles { descent.enter("d") }
+  _ = descent.enter("a")
+  for _ in 0..most_handles { _ = descent.enter("d") }
   expect descent.handles.size == most_handles
   for _ in 0..most_handles { descent.leave() }
   expect descent.handles.is_empty()
@@ -38,9 +38,9 @@ test "if too many files are open, it closes an outer folder and goes on" {
   Fs.write_file("top/a/b/c/x", "abc")
   top = io.Folder.open_to_read("top")
   var descent = Descent.new(top.handle)
-  for name in ["a", "b"] { descent.enter(name) }
+  for name in ["a", "b"] { _ = descent.enter(name) }
   Disk.open.answer_next(:failed(:too_many))
-  descent.enter("c")
+  _ = descent.enter("c")
   expect descent.metadata_of("x").size == 3 and descent.handles.size == 2
 }
 

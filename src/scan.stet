@@ -1,9 +1,9 @@
 // Lists everything below a folder. It opens no file, follows no link and changes nothing.
 import io
-import system
-import unix { Entry }
+import system { FileTime }
+import unix { Entry, Metadata }
 import ./descent { Descent }
-import ./listing { Found, Listing, Row }
+import ./listing { Depth, Found, Listing, Row }
 import ./skip
 import ./tree { ByteCount }
 
@@ -11,44 +11,78 @@ import ./tree { ByteCount }
 pub fn scan(path: Path, names_to_skip: Set<Text>, on_progress: fn(Size)) -> Listing {
   top = io.Folder.open_to_read(path)
   scanned = Clock.now()
-  var progress = Progress { names_to_skip, descent: Descent.new(top.handle) }
-  progress.read_folder(on_progress) catch reason { fail io.error(path, reason) }
-
+  rows = read_rows(top, names_to_skip, on_progress) catch reason { fail io.error(path, reason) }
   folder = match Disk.real_path(path) {
     :ok(full_path) => full_path
     :failed(reason) => fail io.error(path, reason)
   }
 
-  Listing { folder, scanned, rows: progress.rows }
+  Listing { folder, scanned, rows }
 }
 
-type Progress { names_to_skip: Set<Text>, descent: Descent, rows: List<Row> = [] }
+fn read_rows(top: io.Folder, names_to_skip: Set<Text>, on_progress: fn(Size)) -> List<Row> {
+  var progress = Progress { names_to_skip, descent: Descent.new(top.handle) }
+  progress.read_folder(on_progress)
+  forget_contents(take progress.rows, progress.departed)
+}
+
+// Tells one folder from another, whatever their names.
+data FolderId { device: Int, inode: Int }
+
+fn id_of(folder: Metadata) -> FolderId { FolderId { device: folder.device, inode: folder.inode } }
+
+// A folder as the scan first saw it. Moving it, like any other change, makes `changed` later.
+data Sighting { id: FolderId, changed: FileTime }
+
+type Item = folder(Sighting) | other(Found) | gone
+
+// `entered` is the folder that had the name when its turn came.
+data Subfolder { name: List<u8>, row: Size, first: Sighting, entered: FolderId }
+
+type Progress {
+  names_to_skip: Set<Text>,
+  descent: Descent,
+  rows: List<Row> = [],
+  last_changed: Map<FolderId, FileTime> = Map(),  // the latest that was seen, under any name
+  departed: Set<Size> = Set(),                    // the rows of folders that were read, but left
+}
 
 // Adds the rows for all that's below the current folder. It only fails if that can't be listed.
 fn Progress.read_folder(edit self, on_progress: fn(Size)) {
-  for entry in @descent.list() {
+  entries = @descent.list()
+
+  // Whatever may be a folder is examined at once, since another may have its name by its turn.
+  var examined = Map<Size, Item>(), subfolders = List<Subfolder>()
+  for at, entry in entries {
+    if entry.kind is :folder | :unknown { examined[at] = @examine(entry) }
+  }
+
+  for at, entry in entries {
     on_progress(@rows.size)
-    match @look_at(entry) {
-      some(:folder) => @read_subfolder(entry.name, on_progress)
-      some(found) => @add(entry.name, found)
-      none => {}
+    match examined.get(at) else @examine(entry) {
+      :folder(first) => {
+        row = @rows.size
+        entered = @enter(entry.name) else continue
+        @read_folder(on_progress) catch _ { @rows[row].found = :unreadable }
+        @descent.leave()
+        subfolders.push(Subfolder { name: entry.name, row, first, entered })
+      }
+      :other(found) => @add(entry.name, found)
+      :gone => {}
     }
+  }
+
+  for subfolder in subfolders {
+    if @has_left(subfolder) { _ = @departed.add(subfolder.row) }
   }
 }
 
-fn Progress.read_subfolder(edit self, name: [u8], on_progress: fn(Size)) {
-  row = @rows.size
-  if not @enter(name) { return }
-  @read_folder(on_progress) catch _ { @rows[row].found = :unreadable }
-  @descent.leave()
-}
-
-// Adds a folder's row, and returns whether the scan is now inside it.
-fn Progress.enter(edit self, name: [u8]) -> Bool {
+// Adds a folder's row, and returns none unless the scan is now inside it.
+fn Progress.enter(edit self, name: [u8]) -> FolderId? {
   // The scan stays out of a named folder, and out of no other unless it's too deep.
   claim if (old @names_to_skip).has(system.decode_file_name(name))
       or (old @descent).depth() + 1 == listing.max_levels {
-    Descent.enter never called and not result
+    Descent.enter never called and result is none
   } else {
     Descent.enter called
   }
@@ -57,10 +91,10 @@ fn Progress.enter(edit self, name: [u8]) -> Bool {
 
   row = @rows.size
   @add(name, :unreadable)
-  if @rows[row].found is :skipped or @rows[row].depth == listing.max_levels { return false }
-  @descent.enter(name) catch _ { return false }
+  if @rows[row].found is :skipped or @rows[row].depth == listing.max_levels { return none }
+  metadata = @descent.enter(name) catch _ { return none }
   @rows[row].found = :folder
-  true
+  id_of(metadata)
 }
 
 // A folder is skipped here, so that one that can't even be examined is skipped too.
@@ -70,17 +104,54 @@ fn Progress.add(edit self, name: [u8], found: Found) {
   @rows.push(row)
 }
 
-// Returns none if the item has been removed since its folder was listed. Some disks list a name
-// without its kind, and that's only taken for a folder once it's seen to be one.
-fn Progress.look_at(edit self, entry: Entry) -> Found? {
+// Some disks list a name without its kind. That's only taken for a folder once it's seen to be one.
+fn Progress.examine(edit self, entry: Entry) -> Item {
   metadata = @descent.metadata_of(entry.name) catch reason {
-    if reason is :missing { return none }
-    return if entry.kind is :folder { :unreadable } else { :unmeasured }
+    if entry.kind is :folder { return :other(:unreadable) }
+    return if reason is :missing and entry.kind is not :unknown {
+      :gone
+    } else {
+      :other(:unmeasured)
+    }
   }
 
   if metadata.kind is :folder {
-    return if entry.kind is :folder | :unknown { :folder } else { :unreadable }
+    edit latest = @last_changed.get_or_insert(id_of(metadata), metadata.changed)
+    if metadata.changed > latest { latest = metadata.changed }
+    return :folder(Sighting { id: id_of(metadata), changed: metadata.changed })
   }
 
-  if ByteCount.of(metadata.size) is some(bytes) { :file(bytes) } else { :unmeasured }
+  if entry.kind is :folder and @descent.may_have_changed() { return :other(:unreadable) }
+  :other(if ByteCount.of(metadata.size) is some(bytes) { :file(bytes) } else { :unmeasured })
+}
+
+// Returns whether a subfolder that was read has left the current folder, or may have.
+fn Progress.has_left(edit self, subfolder: Subfolder) -> Bool {
+  first = subfolder.first
+  now = @descent.metadata_of(subfolder.name) catch _ { return true }
+  if now.kind is not :folder { return true }
+
+  is_another = subfolder.entered != first.id or id_of(now) != first.id
+  was_seen_elsewhere = @last_changed[first.id] > first.changed
+
+  // A new folder is often given the inode of one that was just removed.
+  is_made_again = now.changed != first.changed
+    and @descent.birth_of(subfolder.name) is some(birth)
+    and birth > first.changed
+
+  // On some disks an inode isn't lasting or unique, so these only count if something happened here.
+  (is_another or was_seen_elsewhere or is_made_again) and @descent.may_have_changed()
+}
+
+// Makes the folders at these rows unknown, with nothing in them.
+fn forget_contents(take rows: List<Row>, folders: Set<Size>) -> List<Row> {
+  if folders.is_empty() { return rows }
+  var kept = List<Row>(), forgotten_depth: Depth? = none
+  for at, row in take rows {
+    if forgotten_depth is some(depth) and row.depth > depth { continue }
+    forgotten_depth = if folders.has(at) { row.depth } else { none }
+    kept.push(if folders.has(at) { Row { ..row, found: :unreadable } } else { row })
+  }
+
+  kept
 }

@@ -46,6 +46,14 @@ test "if the disk doesn't say what an item is, it's only taken for a folder once
   expect rows() == listing_of("closed? file=? folder?").rows
 }
 
+test "an item that goes before it's examined is unknown, unless it was listed as a file" {
+  io.make_folders("top")
+  kinds: [system.FileKind; 3] = [:file, :folder, :unknown]
+  entries = kinds.map(kind => unix.Entry { name: kind.name.bytes, kind })
+  FileInfo.read_names.answer_next(:ok(entries))
+  expect rows() == listing_of("folder? unknown=?").rows
+}
+
 test "an unreadable folder isn't mistaken for an earlier one with its name" {
   write_files(["a/same/x", "b/same/x"])
   Fs.denied = ["top/b/same"]
@@ -65,7 +73,7 @@ test "names that aren't UTF-8 stay apart" {
   expect Listing.decode(scan("top", Set(), _ => {}).encode()).to_tree().files == 2
 }
 
-test "a file that's removed during the scan is left out, and one that becomes a folder is unknown" {
+test "a file that's removed during the scan is left out, and a folder that takes its place is read" {
   write_files(["a", "removed", "replaced"])
   scanned = scan("top", Set(), count => if count == 1 and Fs.files.has("top/removed") {
     io.remove("top/removed")
@@ -73,7 +81,7 @@ test "a file that's removed during the scan is left out, and one that becomes a 
     write_files(["replaced/x"])
   })
 
-  expect scanned.rows == listing_of("a=3 replaced?").rows
+  expect scanned.rows == listing_of("a=3 replaced/x=3").rows
 }
 
 test "a scan fails if the folder itself can't be read" {
@@ -192,7 +200,9 @@ test "what's in a skipped folder is never listed or examined" {
   }
 
   expect listed.map(entry => system.decode_file_name(entry.name)).sorted() == ["a", "it", "z"]
-  expect FileInfo.stat.calls.size == listed.size
+
+  // A folder that was entered is examined again at the end.
+  expect FileInfo.stat.calls.size == listed.size + 1
 }
 
 test "whichever call fails, a skipped folder is neither entered nor unknown" {
@@ -308,4 +318,71 @@ test "whatever changes during a scan, just the subfolders that left around it ar
   expect after.all((path, found) => not found.is_unknown() or leaving.has(path))
   files = scanned.rows.filter(row => row.found is :file(_) and row.name.size > 1)
   expect Set.of(files.map(row => copy row.name)).size == files.size
+}
+
+// Makes each change as the scan is about to add the row with that number.
+fn rows_despite(moments: [Size], change: fn(Size) fails io.Error) -> List<Row> {
+  var done = 0
+  scan("top", Set(), count => if moments.get(done) == count {
+    change(done) catch e { panic("{e}") }
+    done += 1
+  }).rows
+}
+
+test "a folder that's seen ahead of the scan and then put back is counted once" {
+  write_files(["a/x", "b/y", "c/z", "d"])
+  listed = rows_despite([2, 8], step => {
+    if step == 0 { io.rename("top/a", "top/c/a") } else { io.rename("top/c/a", "top/a") }
+  })
+
+  expect listed == listing_of("a? b/y=3 c/a/x=3 c/z=3 d=3").rows
+}
+
+test "a folder that's away when its turn comes is unknown, though it's put back" {
+  write_files(["a", "b/x", "c"])
+  has_stand_in = each(false, true)
+  listed = rows_despite([0, 2], step => if step == 0 {
+    io.rename("top/b", "away")
+    if has_stand_in { io.make_folders("top/b") }
+  } else {
+    io.remove("top/b")
+    io.rename("away", "top/b")
+  })
+
+  expect listed == listing_of("a=3 b? c=3").rows
+}
+
+test "a folder that's removed and made again is unknown, though it has the old one's inode" {
+  write_files(["a", "b/x"])
+  listed = rows_despite([0], _ => {
+    inode = io.stat("top/b")?.inode
+    io.remove_tree("top/b")
+    io.make_folders("top/b")
+    made = io.stat("top/b") else panic("it was just made")
+    expect made.inode == inode
+    FileInfo.id_of.answer_next(:ok(unix.FileIdentity {
+      mount: 1,
+      created: made.modified.to_nanos(),
+    }))
+  })
+
+  expect listed == listing_of("a=3 b?").rows
+}
+
+// Some network disks do this, and so does one that's mounted when it's first entered.
+test "a folder whose inode changes hasn't left, if nothing changed around it" {
+  write_files(["a/x"])
+  metadata = file_details.metadata("top/a", false) else panic("it was just made")
+  FileInfo.stat.answer_next(:ok(unix.Metadata { ..metadata, inode: 999 }))
+  expect rows() == listing_of("a/x=3").rows
+}
+
+test "a folder with a very deep branch can gain a file, or lose a subfolder, like any other" {
+  write_files(["p/a/{"d/".repeat(300)}x", "p/b/x", "p/c/x"])
+  listed = rows_despite([302], _ => {
+    io.save("top/p/note", "")
+    io.rename("top/p/b", "away")
+  })
+
+  expect listed == listing_of("p/a/{"d/".repeat(300)}x=3 p/b? p/c/x=3").rows
 }
