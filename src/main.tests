@@ -780,3 +780,26 @@ test "files that come or go, new folders and skipped ones make nothing unknown" 
     expect run_command("tue.json --since mon.json --report") == CommandResult {}
   })
 }
+
+test "if PATH is a link that's repointed, the listing names the folder that was scanned"
+    with scenarios {
+  scenarios.run(main, autostart: false, () => {
+    write_file("mon/a/empty", "")
+    write_file("mon/film", "x".repeat(1000))
+    write_file("tue/film", "x".repeat(5000))
+    make_link("mon", "latest")
+    make_link("tue", "next")
+    saved = run_during("latest --save l.json", "mon/a", disk => {
+      rename_on(edit disk, "next", "latest")
+    })
+
+    expect saved == CommandResult {}
+    expect run_command("mon --since l.json --report") == CommandResult {}
+    expect run_command("tue --since l.json --report") == CommandResult {
+      stdout: "grew\t4000\t./\n",
+      stderr: "treemap: The --since listing is of /here/mon\n",
+    }
+
+    expect shown("l.json").starts_with("/here/mon/ ")
+  })
+}
