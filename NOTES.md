@@ -15,8 +15,8 @@
 5. I can get to every file outside the skipped folders with the arrows and by zooming.
 6. Looking at my files never changes them. Nothing is written but the listing that I ask for,
    so the list of changes writes no file.
-7. A saved listing shows what the scan saw, and can be opened again. One that's cut short or isn't
-   a tree is refused.
+7. A saved listing shows what the scan saw, names the folder that was scanned, and can be opened
+   again. One that's cut short or isn't a tree is refused.
 8. Saving never replaces a file of mine that isn't a listing.
 9. A listing that an earlier version opened still opens, with the same sizes and growth, even if
    it's been indented or has its fields in another order.
@@ -56,8 +56,10 @@
 - A listing that's damaged inside a folder is refused even if that folder is skipped.
 - A name ends in a slash just if the scan knew it to be a folder. A listing from an earlier version
   doesn't say which unknown items are files, so they all have one.
-- If PATH itself can't be read, or holds over 9.2 EB, that's an error, and `--save` keeps the last
-  listing.
+- If PATH itself can't be read, is deleted during the scan or holds over 9.2 EB, that's an error, and
+  `--save` keeps the last listing.
+- A listing and the map's title have the path that the scanned folder has when the scan ends, with
+  links resolved. On Linux without /proc, it's an error if PATH no longer leads there.
 - A listing can come from a pipe. A damaged one of 1 GiB or more is refused without saying where.
 - What the older scan couldn't read is unknown too, and doesn't count as growth.
 - What was removed isn't drawn, but counts against its folder's growth.

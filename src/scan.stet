@@ -1,7 +1,7 @@
 // Lists everything below a folder. It opens no file, follows no link and changes nothing.
 import io
-import system { FileTime }
-import unix { Entry, Metadata }
+import system { FileTime, FsError }
+import unix { Entry, FileInfo, Metadata }
 import ./descent { Descent }
 import ./listing { Depth, Found, Listing, Row }
 import ./skip
@@ -12,12 +12,28 @@ pub fn scan(path: Path, names_to_skip: Set<Text>, on_progress: fn(Size)) -> List
   top = io.Folder.open_to_read(path)
   scanned = Clock.now()
   rows = read_rows(top, names_to_skip, on_progress) catch reason { fail io.error(path, reason) }
-  folder = match Disk.real_path(path) {
-    :ok(full_path) => full_path
-    :failed(reason) => fail io.error(path, reason)
+  folder = full_path_of(top, path) catch FsError(reason) { fail io.error(path, reason) }
+  Listing { folder, scanned, rows }
+}
+
+// `path` may lead to another folder by now, so it's only used if the system can't be asked.
+fn full_path_of(top: io.Folder, path: Path) -> Text {
+  match FileInfo.real_path_of(top.handle) {
+    :ok(full_path) => return full_path
+    :failed(:unsupported) => {}
+    :failed(reason) => fail reason
   }
 
-  Listing { folder, scanned, rows }
+  full_path = match Disk.real_path(path) {
+    :ok(found) => found
+    :failed(reason) => fail reason
+  }
+
+  if io.stat(path) is some(now) and top.stat() is some(scanned) and now.is_same_file(scanned) {
+    return full_path
+  }
+
+  fail FsError.changed
 }
 
 fn read_rows(top: io.Folder, names_to_skip: Set<Text>, on_progress: fn(Size)) -> List<Row> {

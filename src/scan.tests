@@ -386,3 +386,28 @@ test "a folder with a very deep branch can gain a file, or lose a subfolder, lik
 
   expect listed == listing_of("p/a/{"d/".repeat(300)}x=3 p/b? p/c/x=3").rows
 }
+
+test "a listing has the path that its folder has when the scan ends" {
+  write_files(["a"])
+  scanned = scan("top", Set(), _ => {
+    io.rename("top", "moved")
+    if each(false, true) { io.make_folders("top") }
+  })
+
+  expect scanned.folder == "/here/moved" and scanned.rows == listing_of("a=3").rows
+}
+
+test "a scan fails if the folder itself is removed meanwhile" {
+  write_files(["a"])
+  expect scan("top", Set(), _ => io.remove_tree("top")) fails io.Error { reason: :missing, .. }
+}
+
+test "if the system can't name an open folder, PATH is used, so long as it still leads there" {
+  write_files(["a"])
+  for _ in 0..2 { FileInfo.real_path_of.answer_next(:failed(:unsupported)) }
+  expect scan("top", Set(), _ => {}).folder == "/here/top"
+  expect scan("top", Set(), _ => {
+    io.rename("top", "moved")
+    io.make_folders("top")
+  }) fails io.Error { reason: :changed, .. }
+}
