@@ -803,3 +803,42 @@ test "if PATH is a link that's repointed, the listing names the folder that was 
     expect shown("l.json").starts_with("/here/mon/ ")
   })
 }
+
+fn write_two_drives() {
+  for drive in ["drive", "drive2"] {
+    write_file("{drive}/film.mp4", "x".repeat(4000))
+    write_file("{drive}/.snapshot/mon/film.mp4", "x".repeat(4000))
+  }
+}
+
+const is_newer = "The --since listing is the newer of the two"
+const is_of_drive = "The --since listing is of /here/drive"
+const skipped_snapshot = "The --since listing skipped .snapshot"
+
+fn unknown_with(warnings: [Str]) -> CommandResult {
+  CommandResult { stdout: "unknown\n", stderr: warnings.map(text => "treemap: {text}\n").join("") }
+}
+
+test "a listing of another path that skipped a folder gets both warnings" with scenarios {
+  scenarios.run(main, autostart: false, () => {
+    write_two_drives()
+    expect run_command("drive --skip .snapshot --save mon.json") == CommandResult {}
+    expect run_command("drive2 --since mon.json --report")
+      == unknown_with([is_of_drive, skipped_snapshot])
+
+    process = start_and_wait("drive2 --since mon.json", "quit")
+    map = press(process, "t\x1b[D")
+    expect map.contains(is_of_drive) and map.contains(skipped_snapshot)
+    expect map.contains("\n.snapshot/  4,000 bytes") and not map.contains("read")
+  })
+}
+
+test "one that's also the newer gets three" with scenarios {
+  scenarios.run(main, autostart: false, () => {
+    write_two_drives()
+    expect run_command("drive2 --save early.json") == CommandResult {}
+    expect run_command("drive --skip .snapshot --save late.json") == CommandResult {}
+    expect run_command("early.json --since late.json --report")
+      == unknown_with([is_newer, is_of_drive, skipped_snapshot])
+  })
+}
