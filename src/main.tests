@@ -842,3 +842,39 @@ test "one that's also the newer gets three" with scenarios {
       == unknown_with([is_newer, is_of_drive, skipped_snapshot])
   })
 }
+
+test "just the warnings that apply are given, in the report, on the map and on the list"
+    with scenarios {
+  applies = [each(false, true), each(false, true), each(false, true)]
+  scenarios.run(main, autostart: false, () => {
+    now = Listing { ..listing_of("a=1 .snapshot/a=1"), folder: "/here/drive2" }
+    older = Listing {
+      scanned: now.scanned + if applies[0] { 1s } else { 0s },
+      folder: if applies[1] { "/here/drive" } else { now.folder },
+      rows: if applies[2] { listing_of("a=1 .snapshot!").rows } else { now.rows },
+    }
+
+    write_file("new.json", now.encode())
+    write_file("old.json", older.encode())
+    reported = run_command("new.json --since old.json --report").stderr
+    process = start_and_wait("new.json --since old.json", "quit")
+    for output in [reported, screen(process), press(process, "c")] {
+      expect [is_newer, is_of_drive, skipped_snapshot].map(text => output.contains(text)) == applies
+    }
+  })
+}
+
+// The older scan skipped `it`, at some depth, and nothing was unreadable.
+test "no screen says that something couldn't be read, if it was only skipped" (seed: u64)
+    with Fs, Disk, FileInfo, FileControl = FakeDisk.new() {
+  var rng = random.new(seed)
+  folder = "a/".repeat(rng.below(3))
+  Fs.write_file("old.json", listing_of("{folder}x={rng.below(9)} {folder}it!").encode())
+  Fs.write_file("new.json", listing_of("{folder}x={rng.below(9)} {folder}it/x=5").encode())
+  var app = compare("new.json", Set(), "old.json"), session = ui.Session.new((80, 24))
+  for key in ["t", "c", "c"] + List.filled_by(8, _ => keys[rng.below(keys.size)]) {
+    session.send_keys(key, uses_alt: false)
+    frame = session.render((edit provider) => with ui.View = edit provider { view.show(edit app) })
+    expect not frame.text().contains("read")
+  }
+}
