@@ -90,6 +90,9 @@
 - `--report` needs `--since`. It exits with 0 whatever it lists, and with 1 if it can't print it.
 - The map needs a terminal as both its input and its output. Alt and a key act as Esc and that key.
 - An older listing that's of another path, or is really the newer, is used with a warning.
+- Every warning that applies is given, in this order: the newer, another path, skipped names. On the
+  screen, each is escaped as in `--report`, and wraps to at most three rows.
+- What's said of an unknown change is true of a skipped folder too: a scan "didn't see" all of it.
 - `--save` replaces its file whole or not at all, and succeeds even if some items were unreadable.
 - `--save` doesn't judge a pipe, a terminal or /dev/null, which have no contents to lose.
 - The exit code is 0 after q, 130 after Ctrl-C, 1 for a failure and 2 for a wrong command line.

@@ -43,8 +43,8 @@ something to compare with.
 |-|-|-|
 | `▲` | amber to red | grew, and the redder, the more of it is new |
 | `▼` | blue | shrank |
-| `?` | violet | unknown: a scan couldn't read it, or something in it |
-| `?▲` | amber to red | grew in the part that both scans could read |
+| `?` | violet | unknown: a scan couldn't read it or something in it, or only the older one skipped that |
+| `?▲` | amber to red | grew in the part that both scans saw |
 | `×9`, `9 small items` | | files and folders too small to draw. Zoom in to see them |
 
 Without `--since`, colors only tell the outer rectangles apart, and violet is what couldn't be read.
@@ -72,8 +72,11 @@ it, and not yet on a line, is at least 5% of its group.
 
 `--report` prints the same lines, with tabs between the group, the exact bytes, the path and any
 mark. The top is `./`, and an empty list prints nothing. A name is escaped with `\\`, `\t`, `\n` and
-`\r`, and `\xhh` for each byte of any other control character or of what isn't UTF-8. A warning
-about the older listing goes to standard error.
+`\r`, and `\xhh` for each byte of any other control character or of what isn't UTF-8.
+
+There's a warning if the `--since` listing is the newer of the two, if it's of another path, and if it
+skipped a folder that's now shown. Each one that applies is shown above the map and the list, or
+goes to standard error with `--report`.
 
 **A move is a guess.** A file has moved if it's known to be gone from one path and known to be new
 at another, with the same name and size. No contents are compared, so:

@@ -15,10 +15,10 @@ pub data Snapshot {
   no_longer_skipped: List<Text> = [],  // the names that it skipped and the newer scan didn't
 }
 
-// `warning` is a reason to think that the wrong listings are being compared.
+// `warnings` are the reasons to think that the wrong listings are being compared.
 pub data Comparison {
   since: Moment,
-  warning: Text?,
+  warnings: List<Text>,
   changes: Frozen<Changes>,
   moved_in: Int,  // the bytes that moved into the jump's folder from outside it
 }
@@ -74,14 +74,14 @@ pub fn App.comparing(now: Snapshot, take older: Snapshot) -> App {
 
   found = difference.between(Frozen.of(now.top), Frozen.of(older.top))
   moved = moves.pair(take found.gone, take found.arrived)
-  warning = mismatch(now, older)
+  warnings = mismatches(now, older)
   var app = App.new(growth.compare(now.top, take older.top))
   listed = Changes.of(found.folders, moved)
   if listed.net() != culprit.grown(app.trail[0].value) { panic("the changes don't add up") }
   landing = culprit.find(app.trail[0]) else [app.trail[0]]
   app.comparison = Comparison {
     since: older.scanned,
-    warning,
+    warnings,
     changes: Frozen.of(listed),
     moved_in: moves.bytes_into(moved, found.folders, landing[1..].map(node => copy node.name)),
   }
@@ -91,14 +91,15 @@ pub fn App.comparing(now: Snapshot, take older: Snapshot) -> App {
 }
 
 // These are only warnings, since a shared drive can be mounted anywhere, and clocks differ.
-fn mismatch(now: Snapshot, older: Snapshot) -> Text? {
-  if older.scanned > now.scanned { return "The --since listing is the newer of the two" }
-  if older.top.name != now.top.name { return "The --since listing is of {older.top.name}" }
+fn mismatches(now: Snapshot, older: Snapshot) -> List<Text> {
+  var warnings = List<Text>()
+  if older.scanned > now.scanned { warnings.push("The --since listing is the newer of the two") }
+  if older.top.name != now.top.name { warnings.push("The --since listing is of {older.top.name}") }
   if not older.no_longer_skipped.is_empty() {
-    return "The --since listing skipped {older.no_longer_skipped.join(", ")}"
+    warnings.push("The --since listing skipped {older.no_longer_skipped.join(", ")}")
   }
 
-  none
+  warnings
 }
 
 pub fn App.current(self) -> Frozen<Node> { @trail[@trail.size - 1] }

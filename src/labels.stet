@@ -117,7 +117,7 @@ pub fn change_text(node: Node, since: Moment) -> Text {
     if is_seen_to_grow(node) {
       result.starts_with("Grew by ")
     } else {
-      result.starts_with("Change ") and result.ends_with(" unknown: a scan couldn't read all of it")
+      result.starts_with("Change ") and result.ends_with(" unknown: a scan didn't see all of it")
     }
   }
 
@@ -126,10 +126,10 @@ pub fn change_text(node: Node, since: Moment) -> Text {
   when = "since {time.date(since)} {clock.hour.zero_pad(2)}:{clock.minute.zero_pad(2)} UTC"
   match growth.trend(node) {
     some(:grew) if change.is_exact => "Grew by {size_text(change.bytes)} {when}"
-    some(:grew) => "Grew by {size_text(change.bytes)} {when}, in what both scans could read"
+    some(:grew) => "Grew by {size_text(change.bytes)} {when}, in what both scans saw"
     some(:shrank) => "Shrank by {size_text(-change.bytes)} {when}"
     some(:unchanged) => "No change in size {when}"
-    some(:unknown) | none => "Change {when} unknown: a scan couldn't read all of it"
+    some(:unknown) | none => "Change {when} unknown: a scan didn't see all of it"
   }
 }
 

@@ -7,7 +7,7 @@ fn described(before: Str, now: Str) -> Text {
   "{title(node, 20)} | {figures(node).join(" ")} | {details(node)} | {change}"
 }
 
-const unknown = "Change unknown: a scan couldn't read all of it"
+const unknown = "Change unknown: a scan didn't see all of it"
 
 test "what both scans read has its size and its change" {
   expect described("a=5", "a=8") == "▲a | 8 B +3 B | 8 bytes | Grew by 3 B"
@@ -25,7 +25,7 @@ test "what can't be read now has a size and a change that are unknown" {
 test "what couldn't be read before has an exact size, but not an exact change" {
   expect described("a?", "a/x=2") == "?a/ | 2 B | 2 bytes in 1 file | {unknown}"
   expect described("a?/x=1", "a/x=2")
-    == "?▲a/ | 2 B +1 B? | 2 bytes in 1 file | Grew by 1 B, in what both scans could read"
+    == "?▲a/ | 2 B +1 B? | 2 bytes in 1 file | Grew by 1 B, in what both scans saw"
 }
 
 test "a file that couldn't be measured has no slash, and its change is unknown" {

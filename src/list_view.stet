@@ -7,7 +7,7 @@ import ./changes { Changes, Group, Line }
 import ./labels
 import ./report
 
-const unknown_text = "unknown  A scan couldn't read everything, so some changes may be missing"
+const unknown_text = "unknown  A scan didn't see everything, so some changes may be missing"
 
 pub fn show(edit app: App, changes: Changes) {
   count = changes.lines.size + if changes.has_unknown { 1 } else { 0 }

@@ -230,7 +230,7 @@ fn print_report(path: Path, names_to_skip: Set<Text>, older_file: Path) {
 
   comparison =
     compare(path, names_to_skip, older_file).comparison else panic("it was just compared")
-  if comparison.warning is some(warning) { io.print_error("treemap: {report.escape(warning)}") }
+  for warning in comparison.warnings { io.print_error("treemap: {report.escape(warning)}") }
   io.write_stdout(report.text(comparison.changes.value)) catch e {
     fail Failure { message: "can't print the report: {e}" }
   }

@@ -5,11 +5,12 @@ import ./app { App, Comparison }
 import ./labels
 import ./list_view
 import ./paint
+import ./report
 import ./tree { Node }
 
 pub fn show(edit app: App) {
   header(if app.is_list_open { app.trail[..1] } else { app.trail[..] })
-  if app.comparison?.warning is some(warning) { ui.label(warning, style: Style { color: :yellow }) }
+  if app.comparison is some(comparison) { warning_lines(comparison.warnings) }
   if app.is_list_open and app.comparison is some(comparison) {
     changes = copy comparison.changes
     list_view.show(edit app, changes.value)
@@ -49,6 +50,15 @@ fn header(trail: [Frozen<Node>]) {
     ui.with_size(height: :fixed(1), (columns, _) => ui.label(labels.path_of(trail, columns)))
     ui.label(labels.figures(trail[trail.size - 1].value).join("  "))
   })
+}
+
+// A long path wraps, but no warning can push another, or the map, off the screen.
+fn warning_lines(warnings: [Text]) {
+  for warning in warnings {
+    ui.column(height: :at_most(3), style: Style { color: :yellow }, () => {
+      ui.text(report.escape(warning))
+    })
+  }
 }
 
 fn selection_line(app: App) {

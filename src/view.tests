@@ -161,7 +161,7 @@ test "a folder around an unreadable one is drawn as unknown, though the rest of 
 
 test "growth beside an unreadable folder is shown as partial" {
   text = render(comparing("a/x? a/y=5", "a/x? a/y=25"), "t", (80, 24)).text()
-  expect text.contains("?▲a/ ≥25 B +20 B?") and text.contains("in what both scans could read")
+  expect text.contains("?▲a/ ≥25 B +20 B?") and text.contains("in what both scans saw")
 }
 
 test "the header is about the folder on the map, and the lines below about the selection" {
@@ -169,7 +169,7 @@ test "the header is about the folder on the map, and the lines below about the s
   lines = render(app, "t" + right + "\r" + right + down, (80, 24)).text().lines()
   expect lines[0].words().list() == ["/drive/a/", "≥25", "B", "+20", "B?"]
   expect lines[21] == "lost/  size unknown: it couldn't be read"
-  expect lines[22] == "Change since 1970-01-01 01:30 UTC unknown: a scan couldn't read all of it"
+  expect lines[22] == "Change since 1970-01-01 01:30 UTC unknown: a scan didn't see all of it"
 }
 
 test "a listing that's newer, or of another folder, gets a warning" {
@@ -179,6 +179,21 @@ test "a listing that's newer, or of another folder, gets a warning" {
   expect render(App.comparing(now, newer)).text().contains("is the newer of the two")
   expect render(App.comparing(now, other)).text().contains("The --since listing is of a")
   expect not render(App.comparing(now, now)).text().contains("--since")
+}
+
+test "a long warning wraps, and leaves room for the others and the map" {
+  now = Snapshot { top: tree_of("a/x=1"), scanned: Moment.epoch() }
+  older = Snapshot {
+    top: tree.Node.holding("/new\nline/{"long/".repeat(20)}drive", :folder, []),
+    scanned: Moment.epoch() + 1s,
+    no_longer_skipped: List.filled_by(1000, index => "name{index}"),
+  }
+
+  lines = render(App.comparing(now, older), size: (80, 24)).text().lines()
+  expect lines[1] == "The --since listing is the newer of the two"
+  expect lines[2] + lines[3] == "The --since listing is of /new\\nline/{"long/".repeat(20)}drive"
+  expect lines[4].starts_with("The --since listing skipped name0, ") and lines[6].ends_with("…")
+  expect lines[7].starts_with("╔") and lines[23].ends_with("q quit")
 }
 
 test "it starts at the folder that explains the growth, and g goes back there" {
@@ -244,7 +259,7 @@ test "c shows each group's total, and each line's amount, share, path and mark" 
       grew      10.0 MB    1%  elsewhere
       shrank     2.0 kB  100%  old/  removed
       moved        50 B  100%  keep/  new
-      unknown  A scan couldn't read everything, so some changes may be missing
+      unknown  A scan didn't see everything, so some changes may be missing
 
       ↑↓ choose  enter show on the map  esc or c back  q quit
       """
