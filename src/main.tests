@@ -878,3 +878,36 @@ test "no screen says that something couldn't be read, if it was only skipped" (s
     expect not frame.text().contains("read")
   }
 }
+
+// Runs a save whose scan would never end.
+fn save_without_scanning(file: Str) -> CommandResult {
+  main_host().set_disk_fault(:stalled("drive"))
+  process = start_command("drive --save {file}")
+  exit_code = process.wait_for_exit(1s) else panic("it began to scan")
+  main_host().set_disk_fault(:ok)
+  CommandResult { exit_code, stdout: process.stdout(), stderr: process.stderr() }
+}
+
+fn all_paths() -> List<Text> {
+  var paths = List<Text>()
+  main_host().edit_disk(disk => { paths = disk.files.keys() + disk.folders.keys() })
+  paths.sorted()
+}
+
+test "a save that can't succeed says why before it scans, and leaves nothing" with scenarios {
+  (file, reason) = each(
+    ("nodir/x.json", "no such file or folder"),
+    ("drive2", "it's a folder"),
+    ("locked/x.json", "access is denied"),
+  )
+
+  scenarios.run(main, autostart: false, () => {
+    write_two_drives()
+    write_file("locked/other", "")
+    set_mode("locked", 0o555)
+    before = all_paths()
+    expect save_without_scanning(file)
+      == CommandResult { exit_code: 1, stderr: "treemap: can't save \"{file}\": {reason}\n" }
+    expect all_paths() == before
+  })
+}
