@@ -911,3 +911,37 @@ test "a save that can't succeed says why before it scans, and leaves nothing" wi
     expect all_paths() == before
   })
 }
+
+// Whatever is at the path, the save itself says what's right.
+test "a save gets as far as scanning just if it could be written"
+    with Fs, Disk, FileInfo, FileControl = FakeDisk.new() {
+  Fs.write_file("drive/a", "abc")
+  Fs.write_file("out/listing", last_listing())
+  Fs.write_file("out/read_only", last_listing())
+  Fs.write_file("/dev/printer", "")
+  io.make_folders("out/folder")
+  file_details.chmod("out/read_only", 0o444)
+  file_details.make_pipe("out/pipe", 0o644)
+  file_details.make_symlink("../elsewhere", "out/link")
+  file_details.chmod("out", each(0o755, 0o555, 0o333, 0))
+  targets: List<Path> = [
+    "out/new", "out/new/", "out/listing", "out/read_only", "out/folder", "out/pipe", "out/link",
+    "out/nodir/new", "out/listing/new", "/dev/null", "/dev/printer", "/dev/nodir/new",
+  ]
+
+  target = targets[each(0..targets.size)]
+  file_details.make_symlink(target, "alias")
+  file: Path = if each(false, true) { "alias" } else { target }
+  before = Fs.files.keys()
+  is_saved = {
+    scan_and_save("drive", Set(), file)
+    true
+  } catch _ {
+    false
+  }
+
+  if is_saved { return }
+  expect FileInfo.read_names never called
+  expect Fs.files.keys() == before
+  expect io.save(file, "abc") fails _
+}
