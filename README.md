@@ -144,6 +144,10 @@ It writes an ordinary file only if that doesn't exist yet, is empty or is a list
 one that it can't read, is left as it was, and it exits with 1 before it scans. A link is judged by
 what it points to. No flag forces it, so delete the file if you mean to lose it.
 
+It also exits with 1 before it scans, and says why, if the save couldn't succeed, as when FILE is a
+folder, or is in one that doesn't exist or that you can't write to. To find that out, it begins a
+save and gives it up, which leaves nothing behind. A full disk is only an error at the end.
+
 **Any listing is replaced without a question,** whichever folder it's of. So typing `--save` for
 `--since` loses the older listing.
 
@@ -228,7 +232,8 @@ Given those, these rules are proved:
 - **Nothing is written without `--save`.** With it, only a finished scan's listing is saved, and only
   to that file. Its items are checked on every save, as they are when it's opened. That the file then
   holds the new listing or the old one, whole, is only tested, with kills, power cuts and a failure of
-  each disk call.
+  each disk call. Before the scan, a save of that same file is tried. That the trial leaves nothing
+  behind, and stops just the saves that couldn't succeed, is only tested.
 - **`--save` looks at a file before replacing it,** both before the scan and after it. It only
   replaces an ordinary file that it took to be empty or a listing. As above, telling that is only
   tested.

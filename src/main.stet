@@ -9,6 +9,7 @@ import extra/term_ui as ui
 import ./app { App, Snapshot }
 import ./beginning { Beginning, Verdict }
 import ./listing { Listing }
+import ./rehearsal { rehearse_save }
 import ./report
 import ./scan
 import ./skip
@@ -38,8 +39,10 @@ Options is cli.Cli {
 }
 
 // Nothing is written but the listing that the user asks for.
-claim never uses files except [files.read, save_listing]
+claim never uses files except [files.read, save_listing, rehearse_save]
 claim never uses save_listing except [run]
+claim never uses rehearse_save except [scan_and_save]
+claim never uses scan_and_save except [run]
 
 type Failure { message: LogLine }
 
@@ -114,6 +117,15 @@ fn check_replaceable(file: Path) {
   }
 }
 
+// Fails if a save to this path can't succeed. A disk that's full or busy now may not be by then.
+fn check_writable(file: Path) {
+  rehearse_save(file) catch e {
+    if e.reason is not (:full | :busy | :too_many | :other) {
+      fail Failure { message: "can't save {e}" }
+    }
+  }
+}
+
 fn save_listing(scanned: Listing, file: Path) {
   claim never uses files except [files.read, io.save]
   claim before io.save(path, _) { path == file }
@@ -134,10 +146,15 @@ fn save_listing(scanned: Listing, file: Path) {
 }
 
 fn scan_and_save(folder: Path, names_to_skip: Set<Text>, file: Path) {
-  // Nobody waits for a scan that was never going to be allowed to replace the file.
-  claim before scan_folder(_, _) { check_replaceable(file) returned _ }
+  // Nobody waits for a scan that was never going to be able, or allowed, to replace the file.
+  claim before scan_folder(_, _) {
+    check_replaceable(file) returned _ and check_writable(file) returned _
+  }
+
+  claim before rehearse_save(path) { path == file }
 
   check_replaceable(file)
+  check_writable(file)
   scanned = scan_folder(folder, names_to_skip)
   save_listing(scanned, file)
   unreadable = scanned.rows.count(row => row.found.is_unknown())
@@ -245,6 +262,7 @@ fn run(options: Options) -> u8 {
       and identical(found, scanned)
   }
 
+  claim before scan_and_save(_, _, file) { options.save is some(asked) and file == asked.path() }
   claim save_listing.calls.size <= 1
   claim if succeeds and options.save is not none { save_listing returned _ }
 

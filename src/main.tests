@@ -881,7 +881,7 @@ test "no screen says that something couldn't be read, if it was only skipped" (s
 
 // Runs a save whose scan would never end.
 fn save_without_scanning(file: Str) -> CommandResult {
-  main_host().set_disk_fault(:stalled("drive"))
+  scenarios.set_disk_fault(:stalled("drive"), optional: true)
   process = start_command("drive --save {file}")
   exit_code = process.wait_for_exit(1s) else panic("it began to scan")
   main_host().set_disk_fault(:ok)
@@ -926,7 +926,7 @@ test "a save gets as far as scanning just if it could be written"
   file_details.chmod("out", each(0o755, 0o555, 0o333, 0))
   targets: List<Path> = [
     "out/new", "out/new/", "out/listing", "out/read_only", "out/folder", "out/pipe", "out/link",
-    "out/nodir/new", "out/listing/new", "/dev/null", "/dev/printer", "/dev/nodir/new",
+    "out/nodir/new", "out/listing/new", "/dev/null", "/dev/printer", "/dev/new", "/dev/nodir/new",
   ]
 
   target = targets[each(0..targets.size)]
@@ -944,4 +944,14 @@ test "a save gets as far as scanning just if it could be written"
   expect FileInfo.read_names never called
   expect Fs.files.keys() == before
   expect io.save(file, "abc") fails _
+}
+
+test "a disk that's full before the scan doesn't stop a save, if it has room by the end"
+    with scenarios {
+  scenarios.run(main, autostart: false, () => {
+    write_live()
+    main_host().edit_disk(disk => { disk.free_bytes = 0 })
+    saved = run_during("live --save a.json", "live/a", disk => { disk.free_bytes = 1_000_000 })
+    expect saved == CommandResult {} and saved_rows("a.json").size == 4
+  })
 }
