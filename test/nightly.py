@@ -79,6 +79,39 @@ def no_drive():
     assert machine.night() == (0, "shrank\t3000\tdocs/\tremoved\n")
 
 
+def any_trouble():
+    """Whatever either command says is in the mail, and the job fails just if one of them does."""
+    for option in ["--save", "--report"]:
+        for trouble, is_said, fails in [
+            ("echo some trouble >&2", True, False),
+            ("echo some trouble >&2; exit 1", True, True),
+            ("echo some trouble >&2; exit 2", True, True),
+            ("kill -9 $$", False, True),
+        ]:
+            machine = Machine()
+            machine.write("docs/a.txt", 3600)
+            machine.command(
+                "treemap", f'case "$*" in *{option}*) {trouble};; esac\nexec "$PROGRAM" "$@"'
+            )
+            code, mail = machine.night()
+            assert (code != 0) == fails and ("some trouble" in mail) == is_said, (trouble, code, mail)
+            assert "failed" in mail if fails else "grew\t600\tdocs/\n" in mail, (trouble, mail)
+
+    machine = Machine()
+    machine.command("mail", f'cat > "{machine.top}/mailed"; exit 1')
+    assert machine.night()[0] != 0
+
+
+def any_nights():
+    """Nights are missed, or run twice. Each compares with the last listing of an earlier date."""
+    machine = Machine()
+    for days_later, size, grew in [(3, 3100, 100), (0, 3200, 200), (1, 3250, 50), (9, 3251, 1)]:
+        machine.write("docs/a.txt", size)
+        assert machine.night(days_later) == (0, f"grew\t{grew}\tdocs/\n")
+
+
+any_trouble()
+any_nights()
 cut_short()
 growth()
 no_drive()
