@@ -29,6 +29,8 @@
 15. A subfolder that leaves a folder while the scan is inside that folder is never reported as having
     shrunk or been removed by that scan, and is never counted twice.
 16. If the drive doesn't change during a scan, nothing is taken to have left.
+17. README.md's nightly job runs as shown, mails every error and warning, fails if the scan or the
+    report does, and never changes an earlier night's listing.
 
 ## Other rules
 - A listing is in this program's own format, as `--save` writes it. The output of `du` isn't read.

@@ -88,16 +88,47 @@ at another, with the same name and size. No contents are compared, so:
 - A move from a place that can't be read now, or couldn't be before, looks like growth. A move to
   such a place looks like a loss.
 
+## A nightly job
+Save this as a script, put `treemap` on its PATH, and give it your own drive and address. It leaves
+out the drive's own copies, and a folder that can never be read.
+
+    #!/bin/sh
+    drive=/drive
+    listings="$HOME/listings"
+
+    scan_and_report() {
+      mkdir -p "$listings" || return
+      tonight="$listings/$(date +%F).json"
+      treemap "$drive" --skip .snapshot --skip lost+found --save "$tonight" || return
+
+      older=
+      for listing in "$listings"/????-??-??.json; do
+        [ "$listing" = "$tonight" ] && break
+        older=$listing
+      done
+
+      if [ -z "$older" ]; then
+        echo "This is the first listing, so there's nothing to compare it with."
+      else
+        treemap "$tonight" --since "$older" --report
+      fi
+    }
+
+    text=$(exec 2>&1; scan_and_report || { echo "The job failed with exit code $?."; exit 1; })
+    status=$?
+    { [ -z "$text" ] || printf '%s\n' "$text"; } | mail -s "What grew" me || exit
+    exit "$status"
+
+- Each night's listing is kept under its date, and compared with the latest from an earlier date. A
+  second run on one date replaces that date's listing. None is ever deleted.
+- The mail has every error and warning with the report, so an empty one means that nothing changed.
+- The job fails if the scan, the report or `mail` does.
+- A drive that isn't mounted looks empty, so that night's mail has all of it as `shrank`. Delete
+  that night's listing, or the next mail will have all of it as `grew`.
+
 ## Skipping folders
 `--skip NAME` leaves out every folder with that name, at any depth. Give it once for each name, with
-any of the other options. This nightly job ignores the drive's own copies, and a folder that can
-never be read:
-
-    treemap /drive --skip .snapshot --skip lost+found --save today.json &&
-      treemap today.json --since yesterday.json --report | mail -s "What grew" me &&
-      mv today.json yesterday.json
-
-On the first day, save yesterday.json by hand.
+any of the other options.
 
 - The scan doesn't enter a skipped folder. It has no rectangle, adds to no size or count, and is
   never unknown, even if it couldn't have been read.
