@@ -1,8 +1,7 @@
 # Notes
 
 ## Open questions
-- If the `--since` listing skipped a folder that this run doesn't skip, should it be left out
-  anyway? For now it's shown, since I didn't ask to skip it, and its growth is unknown.
+None.
 
 ## What must always hold
 1. The rectangles fill their parent. No cell is covered twice, left out or outside it.
@@ -52,7 +51,10 @@
 - One final slash on NAME is dropped. If what's left is empty or has a slash, the exit code is 2.
 - Just what would be shown with a slash is skipped. An unknown item that may be a file stays.
 - A listing has a row for each folder that was skipped, and nothing for a name that matched none.
-- A name that's skipped in PATH, by `--skip` or when it was saved, is skipped in the older listing.
+  So if the last folder of that name has really gone, comparing two saved listings reports it as
+  removed, unless the older one skipped it too or `--skip` is given again.
+- A name that's given to `--skip`, or is on a skipped row in PATH, is skipped in the older listing.
+- A folder that only the older listing skipped is still shown, and its growth is unknown.
 - If a name that the older listing skipped is on a folder that's shown now, the folders that it
   skipped by that name count as unread then, with a warning. Otherwise they're left out of both.
 - A listing that's damaged inside a folder is refused even if that folder is skipped.

@@ -146,6 +146,10 @@ With `--since`, the two scans needn't have skipped the same folders:
 | by `--skip`, or when PATH was saved | it's left out of both, so it hasn't shrunk or been removed |
 | only in the older listing | it's shown, its growth is unknown, and a warning names it |
 
+A listing keeps nothing for a name that matched no folder. So if the last folder of that name has
+really gone, comparing two saved listings reports it as removed, unless the older one skipped it too
+or you give `--skip` again.
+
 ## If the drive changes during a scan
 **If a subfolder leaves a folder while the scan is inside that folder, it's unknown** under its old
 name, with nothing in it, as a denied folder is. It leaves if it's renamed, moved or deleted, even if
@@ -271,6 +275,7 @@ Given those, these rules are proved:
 
 ## What else is only tested
 - That areas are close to sizes and shapes are close to square, and which items are gathered.
+- Which warnings are given, and the nightly job, which a test takes from this page and runs.
 - That just folders get a slash. The tests of denied folders and failed calls use a fake disk.
 - That an indented or reordered listing opens, and the memory that it takes to refuse a file.
 - That borders and labels can be seen with 16 colors, and that the screen follows a resize.

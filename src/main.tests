@@ -654,6 +654,20 @@ test "a skipped folder that has gone, come or was unreadable is no change" with 
   })
 }
 
+test "a name that matched nothing isn't kept, so its last folder is reported as removed"
+    with scenarios {
+  scenarios.run(main, autostart: false, () => {
+    write_file("g/keep/a", "x".repeat(100))
+    write_file("g/cache/x", "x".repeat(900))
+    expect run_command("g --save mon.json") == CommandResult {}
+    main_host().edit_disk(disk => rename_on(edit disk, "g/cache", "away"))
+    expect run_command("g --skip cache --save tue.json") == CommandResult {}
+    expect run_command("tue.json --since mon.json --report")
+      == CommandResult { stdout: "shrank\t900\tcache/\tremoved\n" }
+    expect run_command("tue.json --skip cache --since mon.json --report") == CommandResult {}
+  })
+}
+
 test "a file with a skipped folder's name is compared as usual" with scenarios {
   scenarios.run(main, autostart: false, () => {
     expect report_of("it=5", "it!") == CommandResult { stdout: "shrank\t5\t./\n" }
