@@ -25,8 +25,8 @@ None.
 12. The scan looks at nothing inside a skipped folder.
 13. Where nothing is skipped, `--skip` changes no answer.
 14. A folder never seems to have grown, shrunk, come or gone just because only one scan skipped it.
-15. A subfolder that leaves a folder while the scan is inside that folder is never reported as having
-    shrunk or been removed by that scan, and is never counted twice.
+15. A subfolder that leaves a folder while the scan is inside that folder is never reported as
+    having shrunk or been removed by that scan, and is never counted twice.
 16. If the drive doesn't change during a scan, nothing is taken to have left.
 17. README.md's nightly job runs as shown, mails every error and warning, fails if the scan or the
     report does, and never changes an earlier night's listing.

@@ -100,7 +100,7 @@ fn Progress.enter(edit self, name: [u8]) -> FolderId? {
       or (old @descent).depth() + 1 == listing.max_levels {
     Descent.enter never called and result is none
   } else {
-    Descent.enter called
+    Descent.enter(_, name) called
   }
 
   claim identical(@names_to_skip, old @names_to_skip)

@@ -6,7 +6,8 @@ from pathlib import Path
 
 PROGRAM = os.environ["PROGRAM"]
 README = (Path(__file__).resolve().parent.parent / "README.md").read_text()
-[JOB] = [block for block in re.findall(r"(?m)^    .*\n(?:\n*    .*\n)*", README) if "| mail" in block]
+CODE_BLOCKS = re.findall(r"(?m)^    .*\n(?:\n*    .*\n)*", README)
+[JOB] = [block for block in CODE_BLOCKS if "| mail" in block]
 
 
 class Machine:
@@ -94,7 +95,8 @@ def any_trouble():
                 "treemap", f'case "$*" in *{option}*) {trouble};; esac\nexec "$PROGRAM" "$@"'
             )
             code, mail = machine.night()
-            assert (code != 0) == fails and ("some trouble" in mail) == is_said, (trouble, code, mail)
+            assert (code != 0) == fails, (trouble, code)
+            assert ("some trouble" in mail) == is_said, (trouble, mail)
             assert "failed" in mail if fails else "grew\t600\tdocs/\n" in mail, (trouble, mail)
 
     machine = Machine()
