@@ -13,7 +13,7 @@ None.
 4. The jump lands on the deepest folder that explains most of the growth.
 5. I can get to every file outside the skipped folders with the arrows and by zooming.
 6. Looking at my files never changes them. Nothing is written but the listing that I ask for,
-   and an empty trial beside it that's removed at once. The list of changes writes no file.
+   so the list of changes writes no file.
 7. A saved listing shows what the scan saw, names the folder that was scanned, and can be opened
    again. One that's cut short or isn't a tree is refused.
 8. Saving never replaces a file of mine that isn't a listing.
@@ -100,5 +100,6 @@ None.
 - `--save` replaces its file whole or not at all, and succeeds even if some items were unreadable.
 - Before the scan, `--save` is refused for any reason that would refuse it afterward, except a disk
   that's full, busy or failing, too many open files, and a device that won't take the listing.
+  To find out, it begins the save, so the listing's hidden draft is there, empty, for a moment.
 - `--save` doesn't judge a pipe, a terminal or /dev/null, which have no contents to lose.
 - The exit code is 0 after q, 130 after Ctrl-C, 1 for a failure and 2 for a wrong command line.
