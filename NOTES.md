@@ -101,5 +101,6 @@ None.
 - Before the scan, `--save` is refused for any reason that would refuse it afterward, except a disk
   that's full, busy or failing, too many open files, and a device that won't take the listing.
   To find out, it begins the save, so the listing's hidden draft is there, empty, for a moment.
-- `--save` doesn't judge a pipe, a terminal or /dev/null, which have no contents to lose.
+- `--save` writes to /dev/stdout, a terminal or /dev/null without judging them, since they have no
+  contents to lose. It can't write to a named pipe.
 - The exit code is 0 after q, 130 after Ctrl-C, 1 for a failure and 2 for a wrong command line.
