@@ -16,6 +16,11 @@ fn write_drive() {
   write_file("drive/video/clip.mp4", "x".repeat(6000))
 }
 
+fn write_monday() {
+  write_file("drive/docs/a.txt", "x".repeat(3000))
+  expect run_command("drive --save mon.json") == CommandResult {}
+}
+
 fn last_listing() -> Text { listing_of("old=1").encode() }
 
 fn saved_rows(file: Str) -> List<listing.Row> {
@@ -144,6 +149,19 @@ test "--save writes a file that's missing, empty or any listing, even a damaged 
       expect run_command("drive --save {name}") == CommandResult {}
       expect saved_rows("a.json") == listing_of("docs/report.txt=3000 video/clip.mp4=6000").rows
     }
+  })
+}
+
+test "--save can't copy a listing, and leaves nothing behind" with scenarios {
+  scenarios.run(main, autostart: false, () => {
+    write_monday()
+    before = all_paths()
+    expect run_command("mon.json --save copy.json") == CommandResult {
+      exit_code: 1,
+      stderr: "treemap: can't scan \"mon.json\": it isn't a folder\n",
+    }
+
+    expect all_paths() == before
   })
 }
 
@@ -371,6 +389,21 @@ test "what isn't a listing is named, as PATH and after --since" with scenarios {
   })
 }
 
+test "the older listing is checked before the scan, even inside a skipped folder" with scenarios {
+  scenarios.run(main, autostart: false, () => {
+    write_file("notes.txt", "mine")
+    write_file("twice.json", listing_of("it/a=1 it/b=2 it/a=1").encode())
+    for (options, reason) in [
+      ("--since notes.txt", `"notes.txt" isn't a listing`),
+      ("--skip it --since twice.json", "a is in one folder twice"),
+    ] {
+      result = run_command("gone {options} --report")
+      expect result.exit_code == 1 and result.stdout == ""
+      expect result.stderr.contains(reason) and not result.stderr.contains("gone")
+    }
+  })
+}
+
 test "a listing opens the same if it's indented and has its rows first" with scenarios {
   arguments = each("", "drive --since ")
   scenarios.run(main, autostart: false, () => {
@@ -583,6 +616,17 @@ test "an empty name or a path after --skip is a wrong command line" with scenari
   })
 }
 
+test "a name that starts with a dash is skipped by --skip=NAME" with scenarios {
+  scenarios.run(main, autostart: false, () => {
+    write_monday()
+    write_file("drive/-old/x", "x".repeat(900))
+    reporting = "drive --since mon.json --report"
+    expect run_command(reporting) == CommandResult { stdout: "grew\t900\t-old/\tnew\n" }
+    expect run_command("{reporting} --skip=-old") == CommandResult {}
+    expect run_command("{reporting} --skip -old").exit_code == 2
+  })
+}
+
 test "--help describes --skip, with a nightly job" with scenarios {
   scenarios.run(main, autostart: false, () => {
     help = run_command("--help").stdout
@@ -692,6 +736,32 @@ test "a folder that only the older scan skipped is shown, but hasn't grown" with
     top = press(process, "t")
     expect total_in(top) == "17.6 kB  +600 B?" and top.contains("?.snapshot/")
     expect not top.contains("≥") and not top.contains("▲.snapshot/")
+  })
+}
+
+test "the warning names just the skipped folders that are shown now" with scenarios {
+  scenarios.run(main, autostart: false, () => {
+    for file in ["cache/x", "docs/cache/y", "old/q", "tmp/z"] {
+      write_file("w/{file}", "x".repeat(100))
+    }
+
+    write_file("w/docs/a.txt", "x".repeat(3000))
+    expect run_command("w --skip tmp --skip cache --skip old --save w.json") == CommandResult {}
+    main_host().edit_disk(disk => {
+      _ = disk.files.swap_remove("w/old/q")
+      _ = disk.folders.swap_remove("w/old")
+    })
+
+    write_file("w/docs/a.txt", "x".repeat(3600))
+    for (options, names) in [("", "cache, tmp"), (" --skip tmp", "cache")] {
+      expect run_command("w --since w.json --report{options}") == CommandResult {
+        stdout: "grew\t600\tdocs/\nunknown\n",
+        stderr: "treemap: The --since listing skipped {names}\n",
+      }
+    }
+
+    expect run_command("w --since w.json --report --skip tmp --skip cache")
+      == CommandResult { stdout: "grew\t600\tdocs/\n" }
   })
 }
 
