@@ -4,46 +4,24 @@ import json
 import random
 import system { FakeDisk }
 import tasks
-import extra/tui
 import server/scenarios {
   CommandResult, HostProcess, becomes_true, check_all_or_nothing, main_host, read_file,
   read_file_bytes, run_command, start_command, write_file,
 }
+import ./commands {
+  all_paths, changes_tried, drive_rows, keys, make_link, one_unknown, press, rename_on, result_of,
+  run_during, saved_rows, screen, set_mode, shown, start_and_wait, total_in, write_drive,
+  write_monday,
+}
 import ./samples { all_nodes, listing_of, other_files, random_names, random_sketch }
 
-fn write_drive() {
-  write_file("drive/docs/report.txt", "x".repeat(3000))
-  write_file("drive/video/clip.mp4", "x".repeat(6000))
-}
-
-fn write_monday() {
-  write_file("drive/docs/a.txt", "x".repeat(3000))
-  expect run_command("drive --save mon.json") == CommandResult {}
-}
-
-fn last_listing() -> Text { listing_of("old=1").encode() }
-
-fn saved_rows(file: Str) -> List<listing.Row> {
-  Listing.decode(read_file(file) else panic("{file} wasn't saved")).rows
-}
-
-fn screen(process: HostProcess) -> Text {
-  var pane = tui.Pane.new(80, 24, 0)
-  _ = pane.push(process.terminal_output().bytes)
-  pane.frame(0).text()
-}
-
-fn start_and_wait(arguments: Str, expected: Str) -> HostProcess {
-  process = start_command(arguments, has_terminal: true)
-  expect becomes_true(1s, () => screen(process).contains(expected))
-  process
-}
+fn last_listing() -> Listing { listing_of("old=1") }
 
 test "--save writes a listing, and needs no terminal" with scenarios {
   scenarios.run(main, autostart: false, () => {
     write_drive()
     expect run_command("drive --save a.json") == CommandResult {}
-    expect saved_rows("a.json") == listing_of("docs/report.txt=3000 video/clip.mp4=6000").rows
+    expect saved_rows("a.json") == drive_rows()
   })
 }
 
@@ -51,8 +29,7 @@ test "--save says when something couldn't be read" with scenarios {
   scenarios.run(main, autostart: false, () => {
     write_drive()
     main_host().edit_disk(disk => { disk.denied = ["drive/video"] })
-    expect run_command("drive --save a.json")
-      == CommandResult { stderr: "treemap: couldn't read 1 item, saved as unknown\n" }
+    expect run_command("drive --save a.json") == CommandResult { stderr: one_unknown }
     expect saved_rows("a.json") == listing_of("docs/report.txt=3000 video?").rows
   })
 }
@@ -72,18 +49,6 @@ test "--save leaves a document as it was, and nothing beside it" with scenarios 
     before = changes_tried()
     expect run_command("drive --save drive/docs/budget.xlsx") == refusal("drive/docs/budget.xlsx")
     expect read_file_bytes("drive/docs/budget.xlsx") == budget and changes_tried() == before
-  })
-}
-
-fn make_link(target: Path, at: Path) {
-  main_host().edit_disk(disk => with Fs, Disk, FileInfo, FileControl = edit disk {
-    file_details.make_symlink(target, at) catch e { panic("{e}") }
-  })
-}
-
-fn set_mode(path: Path, mode: Int) {
-  main_host().edit_disk(disk => with Fs, Disk, FileInfo, FileControl = edit disk {
-    file_details.chmod(path, mode) catch e { panic("{e}") }
   })
 }
 
@@ -121,7 +86,7 @@ test "--save refuses a file before it scans, and says why if it can't read it" w
     write_file("notes.txt", "mine")
     expect run_command("gone --save notes.txt") == refusal("notes.txt")
 
-    write_file("a.json", last_listing())
+    write_file("a.json", last_listing().encode())
     set_mode("a.json", 0o200)
     expect run_command("gone --save a.json") == CommandResult {
       exit_code: 1,
@@ -147,7 +112,7 @@ test "--save writes a file that's missing, empty or any listing, even a damaged 
     for file in files {
       if file is some(contents) { write_file("a.json", contents) }
       expect run_command("drive --save {name}") == CommandResult {}
-      expect saved_rows("a.json") == listing_of("docs/report.txt=3000 video/clip.mp4=6000").rows
+      expect saved_rows("a.json") == drive_rows()
     }
   })
 }
@@ -168,7 +133,7 @@ test "--save can't copy a listing, and leaves nothing behind" with scenarios {
 test "the last listing survives a failed scan and a full disk" with scenarios {
   scenarios.run(main, autostart: false, () => {
     write_drive()
-    write_file("a.json", last_listing())
+    write_file("a.json", last_listing().encode())
     expect run_command("gone --save a.json") == CommandResult {
       exit_code: 1,
       stderr: "treemap: can't scan \"gone\": no such file or folder\n",
@@ -177,16 +142,16 @@ test "the last listing survives a failed scan and a full disk" with scenarios {
     main_host().edit_disk(disk => { disk.free_bytes = 0 })
     full = run_command("drive --save a.json")
     expect full.exit_code == 1 and full.stderr.contains("can't save")
-    expect read_file("a.json") == last_listing()
+    expect read_file("a.json") == last_listing().encode()
   })
 }
 
 // A few sparse files can add up to this much.
 test "the last listing survives a scan that's too large to be opened again"
     with Fs, Disk, FileInfo, FileControl = FakeDisk.new() {
-  Fs.write_file("a.json", last_listing())
+  Fs.write_file("a.json", last_listing().encode())
   expect save_listing(listing_of("a={Int.max_value()} b=1"), "a.json") fails Failure { .. }
-  expect io.read_text("a.json") == last_listing()
+  expect io.read_text("a.json") == last_listing().encode()
   save_listing(listing_of("a={Int.max_value()} b=0"), "a.json")
   expect snapshot_of(read_listing("a.json")).top.bytes == Int.max_value()
 }
@@ -194,7 +159,7 @@ test "the last listing survives a scan that's too large to be opened again"
 test "--save replaces the last listing whole or not at all, whenever it's stopped" with scenarios {
   scenarios.run(main, autostart: false, () => {
     write_drive()
-    write_file("a.json", listing_of("old=1").encode())
+    write_file("a.json", last_listing().encode())
 
     // A failed read rightly gives another listing, with an unknown item. The next test has those.
     check_all_or_nothing("drive --save a.json", except: [:error])
@@ -207,8 +172,8 @@ test "whichever disk call fails, a whole listing is left, and --save says which"
   calls_before = each(0..=most_disk_calls)
   scenarios.run(main, autostart: false, () => {
     write_drive()
-    earlier = listing_of("old=1")
-    everything = listing_of("docs/report.txt=3000 video/clip.mp4=6000").rows
+    earlier = last_listing()
+    everything = drive_rows()
     write_file("a.json", earlier.encode())
     main_host().edit_disk(disk => { disk.failing_calls = [calls_before] })
     result = run_command("drive --save a.json")
@@ -228,16 +193,10 @@ test "whichever disk call fails, a whole listing is left, and --save says which"
     } else if rows == everything {
       expect result == CommandResult {}
     } else {
-      expect result == CommandResult { stderr: "treemap: couldn't read 1 item, saved as unknown\n" }
+      expect result == CommandResult { stderr: one_unknown }
       expect rows.count(row => row.found is :unreadable | :unmeasured) == 1
     }
   })
-}
-
-fn changes_tried() -> Int {
-  var count = 0
-  main_host().edit_disk(disk => { count = disk.changes_tried })
-  count
 }
 
 test "looking at a folder and a listing tries no change to the disk" with scenarios {
@@ -271,20 +230,6 @@ test "a key that comes straight after Esc isn't lost" with scenarios {
   })
 }
 
-// The arrows, Enter, Esc, Backspace, t, g and c.
-const keys = ["\x1b[A", "\x1b[B", "\x1b[C", "\x1b[D", "\r", "\x1b", "\x7f", "t", "g", "c"]
-
-// Starts in docs/, and types each burst after a pause.
-fn screen_after(bursts: [Str]) -> Text {
-  process = start_and_wait("new.json --since old.json", "quit")
-  for burst in bursts {
-    process.type_text(burst)
-    _ = tasks.sleep(1s)
-  }
-
-  screen(process)
-}
-
 test "two keys do the same whether they come together or apart" with scenarios {
   first = keys[each(0..keys.size)]
   second = keys[each(0..keys.size)]
@@ -294,7 +239,12 @@ test "two keys do the same whether they come together or apart" with scenarios {
       "new.json",
       listing_of("home/docs/a=30 home/docs/b=20 home/c=9 x=50 y=40 z=30").encode(),
     )
-    expect screen_after([first + second]) == screen_after([first, second])
+
+    // Both runs start in docs/.
+    together = press(start_and_wait("new.json --since old.json", "quit"), first + second)
+    process = start_and_wait("new.json --since old.json", "quit")
+    _ = press(process, first)
+    expect press(process, second) == together
   })
 }
 
@@ -436,12 +386,6 @@ fn write_rx() {
 
 fn lock_rx() { set_mode("drive/rx", 0o444) }
 
-fn press(process: HostProcess, typed: Str) -> Text {
-  process.type_text(typed)
-  _ = tasks.sleep(1s)
-  screen(process)
-}
-
 test "a file that can't be measured has no slash, in a scan and in its listing" with scenarios {
   path = each("drive", "a.json")
   scenarios.run(main, autostart: false, () => {
@@ -534,10 +478,6 @@ fn write_snapshots() {
   write_file("drive/.snapshot/mon/film.mp4", "x".repeat(4000))
 }
 
-fn shown(arguments: Str) -> Text { screen(start_and_wait(arguments, "quit")) }
-
-fn total_in(shown: Str) -> Str { shown.lines()[0].cut(' ').1?.trim() else panic("no total") }
-
 test "a skipped folder has no rectangle, size or files, and leaves no doubt" with scenarios {
   scenarios.run(main, autostart: false, () => {
     write_snapshots()
@@ -586,7 +526,7 @@ test "a name that matches nothing leaves no trace in the listing" with scenarios
   scenarios.run(main, autostart: false, () => {
     write_drive()
     expect run_command("drive --skip report.txt --skip drive --save a.json") == CommandResult {}
-    expect saved_rows("a.json") == listing_of("docs/report.txt=3000 video/clip.mp4=6000").rows
+    expect saved_rows("a.json") == drive_rows()
   })
 }
 
@@ -789,25 +729,6 @@ fn write_live() {
   write_file("live/video/film", "x".repeat(5_000_000))
 }
 
-// Holds the command up in the folder `slow`, and makes the change meanwhile.
-fn run_during(arguments: Str, slow: Str, change: fn(edit FakeDisk)) -> CommandResult {
-  main_host().set_disk_fault(:stalled(slow))
-  process = start_command(arguments)
-  expect process.wait_for_exit(1s) is none
-  main_host().edit_disk(disk => change(edit disk))
-  main_host().set_disk_fault(:ok)
-  exit_code = process.wait_for_exit(1s) else panic("it didn't end")
-  CommandResult { exit_code, stdout: process.stdout(), stderr: process.stderr() }
-}
-
-fn rename_on(edit disk: FakeDisk, from: Path, to: Path) {
-  with Fs, Disk, FileInfo, FileControl = edit disk {
-    expect Fs.rename(:path(from), :path(to)) is :done
-  }
-}
-
-const one_unknown = "treemap: couldn't read 1 item, saved as unknown\n"
-
 test "a folder that's renamed during a scan is unknown, and hasn't been removed" with scenarios {
   scenarios.run(main, autostart: false, () => {
     write_live()
@@ -963,21 +884,6 @@ test "no screen says that something couldn't be read, if it was only skipped" (s
   }
 }
 
-// Runs a save whose scan would never end.
-fn save_without_scanning(file: Str) -> CommandResult {
-  scenarios.set_disk_fault(:stalled("drive"), optional: true)
-  process = start_command("drive --save {file}")
-  exit_code = process.wait_for_exit(1s) else panic("it began to scan")
-  main_host().set_disk_fault(:ok)
-  CommandResult { exit_code, stdout: process.stdout(), stderr: process.stderr() }
-}
-
-fn all_paths() -> List<Text> {
-  var paths = List<Text>()
-  main_host().edit_disk(disk => { paths = disk.files.keys() + disk.folders.keys() })
-  paths.sorted()
-}
-
 test "a save that can't succeed says why before it scans, and leaves nothing" with scenarios {
   (file, reason) = each(
     ("nodir/x.json", "no such file or folder"),
@@ -990,7 +896,10 @@ test "a save that can't succeed says why before it scans, and leaves nothing" wi
     write_file("locked/other", "")
     set_mode("locked", 0o555)
     before = all_paths()
-    expect save_without_scanning(file)
+
+    // A scan would never end.
+    scenarios.set_disk_fault(:stalled("drive"), optional: true)
+    expect result_of(start_command("drive --save {file}"))
       == CommandResult { exit_code: 1, stderr: "treemap: can't save \"{file}\": {reason}\n" }
     expect all_paths() == before
   })
@@ -1000,8 +909,8 @@ test "a save that can't succeed says why before it scans, and leaves nothing" wi
 test "a save gets as far as scanning just if it could be written"
     with Fs, Disk, FileInfo, FileControl = FakeDisk.new() {
   Fs.write_file("drive/a", "abc")
-  Fs.write_file("out/listing", last_listing())
-  Fs.write_file("out/read_only", last_listing())
+  Fs.write_file("out/listing", last_listing().encode())
+  Fs.write_file("out/read_only", last_listing().encode())
   Fs.write_file("/dev/printer", "")
   io.make_folders("out/folder")
   file_details.chmod("out/read_only", 0o444)
