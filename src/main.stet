@@ -7,13 +7,14 @@ import screen_io { ScreenIo }
 import terminal
 import extra/term_ui as ui
 import ./app { App, Snapshot }
-import ./beginning { Beginning, Verdict }
+import ./failure { Failure }
 import ./listing { Listing }
+import ./listing_file
+import ./opening
 import ./rehearsal { rehearse_save }
 import ./report
 import ./scan
 import ./skip
-import ./tree
 import ./view
 
 // Maps the disk space in a folder, or in a saved listing of one.
@@ -44,10 +45,6 @@ claim never uses save_listing except [run]
 claim never uses rehearse_save except [scan_and_save]
 claim never uses scan_and_save except [run]
 
-type Failure { message: LogLine }
-
-const progress_interval = 200ms
-
 // How long the program has to finish after a signal such as SIGTERM.
 const time_to_stop = 5s
 
@@ -66,34 +63,6 @@ fn run_on_screen(edit app: App) -> ui.Ending {
   ending
 }
 
-// A large drive takes minutes to scan, so a terminal gets a running count.
-fn scan_folder(path: Path, names_to_skip: Set<Text>) -> Listing {
-  shows_count = Terminal.is_terminal(:error)
-  var shown_at = Clock.monotonic()
-  scanned = scan.scan(path, names_to_skip, count => if shows_count and count % 64 == 0 {
-    if Clock.monotonic() - shown_at >= progress_interval {
-      shown_at = Clock.monotonic()
-      _ = Stderr.write("Scanning: {count.with_commas()} found\r")
-    }
-  }) catch e {
-    fail Failure { message: "can't scan {e}" }
-  }
-
-  if shows_count { _ = Stderr.write("\x1b[K") }
-  scanned
-}
-
-// Reads no more of the file than it takes to tell whether it's a listing.
-fn judge(file: io.File, on_read: fn([u8])) -> Verdict {
-  var start = Beginning.new(), at: Size = 0
-  while not start.is_settled() and file.next_at(edit at) is some(piece) {
-    start.add(piece)
-    on_read(piece)
-  }
-
-  start.verdict()
-}
-
 // A save can't replace what's in any of the others, and reading one may wait forever.
 fn holds_data(stat: io.Stat) -> Bool { stat.kind is not (:folder | :pipe | :socket | :char_device) }
 
@@ -103,12 +72,12 @@ fn check_replaceable(file: Path) {
   claim if succeeds {
     last io.stat(file) returned found
       and (not (found is some(stat) and stat.kind is :file)
-        or (last judge returned verdict and verdict is :empty | :listing))
+        or (last listing_file.judge returned verdict and verdict is :empty | :listing))
   }
 
   stat = io.stat(file) catch e { fail Failure { message: "can't save {e}" } }
   if not holds_data(stat else return) { return }
-  verdict = judge(io.open(file), _ => {}) catch e {
+  verdict = listing_file.judge(io.open(file), _ => {}) catch e {
     fail Failure { message: "won't replace a file that it can't read: {e}" }
   }
 
@@ -139,7 +108,7 @@ fn save_listing(scanned: Listing, file: Path) {
   // It never writes over a file that it hasn't looked at since the scan.
   claim before io.save(path, _) { last check_replaceable(path) returned _ }
 
-  _ = snapshot_of(scanned)  // This fails if opening it would.
+  opening.check_sound(scanned)
   encoded = scanned.encode()
   check_replaceable(file)
   io.save(file, encoded) catch e { fail Failure { message: "can't save {e}" } }
@@ -147,7 +116,7 @@ fn save_listing(scanned: Listing, file: Path) {
 
 fn scan_and_save(folder: Path, names_to_skip: Set<Text>, file: Path) {
   // Nobody waits for a scan that was never going to be able, or allowed, to replace the file.
-  claim before scan_folder(_, _) {
+  claim before opening.scan_folder(_, _) {
     check_replaceable(file) returned _ and check_writable(file) returned _
   }
 
@@ -155,7 +124,7 @@ fn scan_and_save(folder: Path, names_to_skip: Set<Text>, file: Path) {
 
   check_replaceable(file)
   check_writable(file)
-  scanned = scan_folder(folder, names_to_skip)
+  scanned = opening.scan_folder(folder, names_to_skip)
   save_listing(scanned, file)
   unreadable = scanned.rows.count(row => row.found.is_unknown())
   if unreadable > 0 {
@@ -163,90 +132,16 @@ fn scan_and_save(folder: Path, names_to_skip: Set<Text>, file: Path) {
   }
 }
 
-// Returns none if the file isn't a listing, having read only its beginning.
-fn read_if_listing(file: io.File) -> List<u8>? {
-  if file.stat().kind is :file {
-    return if judge(file, _ => {}) is :listing { file.read_all() } else { none }
-  }
-
-  // A pipe can't be read twice.
-  var saved = List<u8>()
-  if judge(file, piece => saved.extend(piece)) is not :listing { return none }
-  while file.read_more(saved.size, edit saved) {}
-  saved
-}
-
-fn read_listing(file: Path) -> Listing {
-  contents = read_if_listing(io.open(file)) catch e { fail Failure { message: "can't read {e}" } }
-  saved = contents
-    else fail Failure { message: "{file.display()} isn't a listing, or its beginning is damaged" }
-
-  Listing.decode(saved) catch e {
-    var message: LogLine = "{file.display()} isn't a saved listing, or is damaged"
-
-    // A listing can be any size. It's only the search for what's wrong that has a limit.
-    if e.cause is not :too_large { message.add(": {e}") }
-    fail Failure { message }
-  }
-}
-
-fn open(path: Path, names_to_skip: Set<Text>) -> Listing {
-  stat = io.stat(path) catch e { fail Failure { message: "can't read {e}" } }
-  if stat?.kind is some(:folder) { return scan_folder(path, names_to_skip) }
-  saved = read_listing(path)
-  if not skip.applies_in(saved, names_to_skip) { return saved }
-  _ = snapshot_of(saved)  // Damage in a folder that's left out is still damage.
-  skip.leave_out(saved, names_to_skip)
-}
-
-fn snapshot_of(opened: Listing) -> Snapshot {
-  claim succeeds == listing.is_sound(opened.rows)
-
-  top = opened.to_tree() catch e {
-    problem: LogLine = match e {
-      listing.Damage(:outside_any_folder(name)) => "is damaged: {name} is in no folder"
-      listing.Damage(:listed_twice(name)) => "is damaged: {name} is in one folder twice"
-      tree.TooLarge(_) => "adds up to more than 9.2 EB"
-    }
-
-    fail Failure { message: "the listing of {opened.folder} {problem}" }
-  }
-
-  Snapshot { top, scanned: opened.scanned }
-}
-
 fn load(path: Path, names_to_skip: Set<Text>, since: Path?) -> App {
-  older_file = since else return App.new(snapshot_of(open(path, names_to_skip)).top)
-  compare(path, names_to_skip, older_file)
-}
-
-fn compare(path: Path, names_to_skip: Set<Text>, older_file: Path) -> App {
-  (now, older) = open_both(path, names_to_skip, older_file)
-  App.comparing(now, older)
-}
-
-fn open_both(path: Path, names_to_skip: Set<Text>, older_file: Path) -> (Snapshot, Snapshot) {
-  // A mistake in this one is found before the scan, which may be long.
-  saved = read_listing(older_file)
-  var older = snapshot_of(saved)
-  now = open(path, names_to_skip)
-
-  // A folder that only one scan skipped would otherwise seem to have been removed, or to be new.
-  left_out = names_to_skip.union(skip.skipped_in(now))
-  unseen = skip.no_longer_skipped(saved, now)
-  if skip.applies_in(saved, left_out) or not unseen.is_empty() {
-    older = snapshot_of(skip.mark_unknown(skip.leave_out(saved, left_out), unseen))
-    older.no_longer_skipped = unseen.keys()
-  }
-
-  (snapshot_of(now), older)
+  older_file = since else return App.new(opening.snapshot_of(opening.open(path, names_to_skip)).top)
+  opening.compare(path, names_to_skip, older_file)
 }
 
 fn print_report(path: Path, names_to_skip: Set<Text>, older_file: Path) {
   claim never uses files except [files.read]
 
   comparison =
-    compare(path, names_to_skip, older_file).comparison else panic("it was just compared")
+    opening.compare(path, names_to_skip, older_file).comparison else panic("it was just compared")
   for warning in comparison.warnings { io.print_error("treemap: {report.escape(warning)}") }
   io.write_stdout(report.text(comparison.changes.value)) catch e {
     fail Failure { message: "can't print the report: {e}" }
@@ -258,7 +153,7 @@ fn run(options: Options) -> u8 {
   claim before save_listing(scanned, file) {
     options.save is some(asked)
       and file == asked.path()
-      and last scan_folder returned found
+      and last opening.scan_folder returned found
       and identical(found, scanned)
   }
 
@@ -299,5 +194,5 @@ fn run(options: Options) -> u8 {
 
 fn main() -> u8 {
   options = cli.read<Options>("treemap") catch e { return cli.report(e) }
-  run(options) catch failure { io.report(1, "treemap: {failure.message}") }
+  run(options) catch e { io.report(1, "treemap: {e.message}") }
 }

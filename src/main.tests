@@ -1,6 +1,5 @@
 // These tests run the real main on a simulated machine.
 import file_details
-import json
 import random
 import system { FakeDisk }
 import tasks
@@ -13,7 +12,7 @@ import ./commands {
   run_during, saved_rows, screen, set_mode, shown, start_and_wait, total_in, write_drive,
   write_monday,
 }
-import ./samples { all_nodes, listing_of, other_files, random_names, random_sketch }
+import ./samples { all_nodes, listing_of, other_files, pretty, random_names, random_sketch }
 
 fn last_listing() -> Listing { listing_of("old=1") }
 
@@ -95,11 +94,6 @@ test "--save refuses a file before it scans, and says why if it can't read it" w
   })
 }
 
-const pretty = json.pretty(
-  `{"rows":[{"depth":1,"name":"old.txt","found":{"file":7000}}],`
-    + `"folder":"/here/drive","scanned":"1970-01-01T00:00:00.000Z"}`
-)
-
 test "--save writes a file that's missing, empty or any listing, even a damaged one"
     with scenarios {
   name = each("a.json", "link.json")
@@ -153,7 +147,7 @@ test "the last listing survives a scan that's too large to be opened again"
   expect save_listing(listing_of("a={Int.max_value()} b=1"), "a.json") fails Failure { .. }
   expect io.read_text("a.json") == last_listing().encode()
   save_listing(listing_of("a={Int.max_value()} b=0"), "a.json")
-  expect snapshot_of(read_listing("a.json")).top.bytes == Int.max_value()
+  expect opening.snapshot_of(listing_file.load("a.json")).top.bytes == Int.max_value()
 }
 
 test "--save replaces the last listing whole or not at all, whenever it's stopped" with scenarios {
@@ -297,71 +291,6 @@ test "it says so too if its input is a pipe" with scenarios {
     write_drive()
     process = start_command("drive", piped_input: "".bytes, has_terminal: true)
     expect process.wait_for_exit(1s) == 1 and process.terminal_output().contains(needs_terminal)
-  })
-}
-
-test "a saved listing shows the same map as its folder" with scenarios {
-  scenarios.run(main, autostart: false, () => {
-    write_drive()
-    expect run_command("drive --save a.json") == CommandResult {}
-    scanned = screen(start_and_wait("drive", "clip.mp4"))
-    expect screen(start_and_wait("a.json", "clip.mp4")) == scanned
-  })
-}
-
-test "what isn't a whole listing is refused, with the reason" with scenarios {
-  scenarios.run(main, autostart: false, () => {
-    write_file("cut.json", listing_of("a=1 b=2").encode().trim_suffix("]}"))
-    write_file("twice.json", listing_of("a=1 b=2 a=1").encode())
-    write_file("huge.json", listing_of("a={Int.max_value()} b=1").encode())
-    for (file, reason) in [
-      ("cut.json", "isn't a saved listing, or is damaged"),
-      ("twice.json", "in one folder twice"),
-      ("huge.json", "adds up to more than"),
-      ("gone.json", "no such file or folder"),
-    ] {
-      result = run_command(file, has_terminal: true)
-      expect result.exit_code == 1 and (result.stdout + result.stderr).contains(reason)
-    }
-  })
-}
-
-test "what isn't a listing is named, as PATH and after --since" with scenarios {
-  arguments = each("mine", "drive --since mine")
-  scenarios.run(main, autostart: false, () => {
-    write_drive()
-    for contents in other_files[..] + [""] {
-      write_file("mine", contents)
-      result = run_command(arguments, has_terminal: true)
-      expect result.exit_code == 1
-      expect (result.stdout + result.stderr).contains(`"mine" isn't a listing`)
-    }
-  })
-}
-
-test "the older listing is checked before the scan, even inside a skipped folder" with scenarios {
-  scenarios.run(main, autostart: false, () => {
-    write_file("notes.txt", "mine")
-    write_file("twice.json", listing_of("it/a=1 it/b=2 it/a=1").encode())
-    for (options, reason) in [
-      ("--since notes.txt", `"notes.txt" isn't a listing`),
-      ("--skip it --since twice.json", "a is in one folder twice"),
-    ] {
-      result = run_command("gone {options} --report")
-      expect result.exit_code == 1 and result.stdout == ""
-      expect result.stderr.contains(reason) and not result.stderr.contains("gone")
-    }
-  })
-}
-
-test "a listing opens the same if it's indented and has its rows first" with scenarios {
-  arguments = each("", "drive --since ")
-  scenarios.run(main, autostart: false, () => {
-    write_drive()
-    write_file("pretty.json", pretty)
-    write_file("plain.json", Listing.decode(pretty).encode())
-    plain = screen(start_and_wait("{arguments}plain.json", "quit"))
-    expect screen(start_and_wait("{arguments}pretty.json", "quit")) == plain
   })
 }
 
@@ -713,7 +642,7 @@ test "whatever each scan skipped, a drive that stayed the same has no changes" (
   Fs.write_file("new.json", now.encode())
   Fs.write_file("old.json", skip.leave_out(whole, random_names(edit rng)).encode())
   names = random_names(edit rng)
-  app = compare("new.json", names, "old.json")
+  app = opening.compare("new.json", names, "old.json")
   top = app.trail[0].value
   expect all_nodes(top).all(node => node.growth?.bytes == 0)
   expect app.comparison?.changes.lines.is_empty() == true
@@ -876,7 +805,7 @@ test "no screen says that something couldn't be read, if it was only skipped" (s
   folder = "a/".repeat(rng.below(3))
   Fs.write_file("old.json", listing_of("{folder}x={rng.below(9)} {folder}it!").encode())
   Fs.write_file("new.json", listing_of("{folder}x={rng.below(9)} {folder}it/x=5").encode())
-  var app = compare("new.json", Set(), "old.json"), session = ui.Session.new((80, 24))
+  var app = opening.compare("new.json", Set(), "old.json"), session = ui.Session.new((80, 24))
   for key in ["t", "c", "c"] + List.filled_by(8, _ => keys[rng.below(keys.size)]) {
     session.send_keys(key, uses_alt: false)
     frame = session.render((edit provider) => with ui.View = edit provider { view.show(edit app) })

@@ -1,4 +1,5 @@
 // Small trees for the tests of every module.
+import json
 import random
 import ./growth
 import ./listing { Listing, Row }
@@ -88,6 +89,12 @@ pub fn random_names(edit rng: random.Rng) -> Set<Text> {
 
   names
 }
+
+// A listing that's indented, and has its rows first.
+pub const pretty = json.pretty(
+  `{"rows":[{"depth":1,"name":"old.txt","found":{"file":7000}}],`
+    + `"folder":"/here/drive","scanned":"1970-01-01T00:00:00.000Z"}`
+)
 
 // Files that aren't listings, though most of them come close.
 pub const other_files = [
