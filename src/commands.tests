@@ -25,6 +25,19 @@ pub fn write_monday() {
   expect run_command("drive --save mon.json") == CommandResult {}
 }
 
+// A scan comes to live/a first, so `run_during` can hold it up there.
+pub fn write_live() {
+  write_file("live/a/empty", "")
+  write_file("live/video/film", "x".repeat(5_000_000))
+}
+
+pub fn write_two_drives() {
+  for drive in ["drive", "drive2"] {
+    write_file("{drive}/film.mp4", "x".repeat(4000))
+    write_file("{drive}/.snapshot/mon/film.mp4", "x".repeat(4000))
+  }
+}
+
 pub fn saved_rows(file: Str) -> List<Row> {
   Listing.decode(read_file(file) else panic("{file} wasn't saved")).rows
 }

@@ -6,14 +6,12 @@ import io
 import screen_io { ScreenIo }
 import terminal
 import extra/term_ui as ui
-import ./app { App, Snapshot }
+import ./app { App }
 import ./failure { Failure }
-import ./listing { Listing }
-import ./listing_file
 import ./opening
-import ./rehearsal { rehearse_save }
+import ./rehearsal
 import ./report
-import ./scan
+import ./saving
 import ./skip
 import ./view
 
@@ -40,10 +38,10 @@ Options is cli.Cli {
 }
 
 // Nothing is written but the listing that the user asks for.
-claim never uses files except [files.read, save_listing, rehearse_save]
-claim never uses save_listing except [run]
-claim never uses rehearse_save except [scan_and_save]
-claim never uses scan_and_save except [run]
+claim never uses files except [files.read, saving.save_listing, rehearsal.rehearse_save]
+claim never uses saving.save_listing except [run]
+claim never uses rehearsal.rehearse_save except [saving.scan_and_save]
+claim never uses saving.scan_and_save except [run]
 
 // How long the program has to finish after a signal such as SIGTERM.
 const time_to_stop = 5s
@@ -61,75 +59,6 @@ fn run_on_screen(edit app: App) -> ui.Ending {
   // If a signal stopped the program, it exits by that signal once main has returned.
   if received is some(signal) { Signals.exit_with_signal(signal) }
   ending
-}
-
-// A save can't replace what's in any of the others, and reading one may wait forever.
-fn holds_data(stat: io.Stat) -> Bool { stat.kind is not (:folder | :pipe | :socket | :char_device) }
-
-// Fails if a save to this path could destroy anything but a listing.
-fn check_replaceable(file: Path) {
-  claim before io.open(path) { path == file }
-  claim if succeeds {
-    last io.stat(file) returned found
-      and (not (found is some(stat) and stat.kind is :file)
-        or (last listing_file.judge returned verdict and verdict is :empty | :listing))
-  }
-
-  stat = io.stat(file) catch e { fail Failure { message: "can't save {e}" } }
-  if not holds_data(stat else return) { return }
-  verdict = listing_file.judge(io.open(file), _ => {}) catch e {
-    fail Failure { message: "won't replace a file that it can't read: {e}" }
-  }
-
-  if verdict is :other {
-    fail Failure { message: "won't replace {file.display()} because it isn't a listing" }
-  }
-}
-
-// Fails if a save to this path can't succeed. A disk that's full or busy now may not be by then.
-fn check_writable(file: Path) {
-  rehearse_save(file) catch e {
-    if e.reason is not (:full | :busy | :too_many | :other) {
-      fail Failure { message: "can't save {e}" }
-    }
-  }
-}
-
-fn save_listing(scanned: Listing, file: Path) {
-  claim never uses files except [files.read, io.save]
-  claim before io.save(path, _) { path == file }
-  claim if succeeds { io.save returned _ }
-
-  // What's written is this listing, and it can be opened again.
-  claim before io.save(_, contents) {
-    contents == scanned.encode().bytes and listing.is_sound(scanned.rows)
-  }
-
-  // It never writes over a file that it hasn't looked at since the scan.
-  claim before io.save(path, _) { last check_replaceable(path) returned _ }
-
-  opening.check_sound(scanned)
-  encoded = scanned.encode()
-  check_replaceable(file)
-  io.save(file, encoded) catch e { fail Failure { message: "can't save {e}" } }
-}
-
-fn scan_and_save(folder: Path, names_to_skip: Set<Text>, file: Path) {
-  // Nobody waits for a scan that was never going to be able, or allowed, to replace the file.
-  claim before opening.scan_folder(_, _) {
-    check_replaceable(file) returned _ and check_writable(file) returned _
-  }
-
-  claim before rehearse_save(path) { path == file }
-
-  check_replaceable(file)
-  check_writable(file)
-  scanned = opening.scan_folder(folder, names_to_skip)
-  save_listing(scanned, file)
-  unreadable = scanned.rows.count(row => row.found.is_unknown())
-  if unreadable > 0 {
-    io.print_error("treemap: couldn't read {unreadable.with_noun("item")}, saved as unknown")
-  }
 }
 
 fn load(path: Path, names_to_skip: Set<Text>, since: Path?) -> App {
@@ -150,16 +79,19 @@ fn print_report(path: Path, names_to_skip: Set<Text>, older_file: Path) {
 
 fn run(options: Options) -> u8 {
   // It only saves with --save, and then to that file, once, and what a finished scan found.
-  claim before save_listing(scanned, file) {
+  claim before saving.save_listing(scanned, file) {
     options.save is some(asked)
       and file == asked.path()
       and last opening.scan_folder returned found
       and identical(found, scanned)
   }
 
-  claim before scan_and_save(_, _, file) { options.save is some(asked) and file == asked.path() }
-  claim save_listing.calls.size <= 1
-  claim if succeeds and options.save is not none { save_listing returned _ }
+  claim before saving.scan_and_save(_, _, file) {
+    options.save is some(asked) and file == asked.path()
+  }
+
+  claim saving.save_listing.calls.size <= 1
+  claim if succeeds and options.save is not none { saving.save_listing returned _ }
 
   // Nobody waits for a scan whose map can't be shown, or can't be given keys.
   claim before load(_, _, _) {
@@ -168,7 +100,7 @@ fn run(options: Options) -> u8 {
 
   names_to_skip = skip.names_of(options.skip)
   if options.save is some(file) {
-    scan_and_save(options.path.path(), names_to_skip, file.path())
+    saving.scan_and_save(options.path.path(), names_to_skip, file.path())
     return 0
   }
 
