@@ -1,27 +1,9 @@
 // What the user is looking at. This module knows nothing about the terminal.
-import ./changes { Changes }
+import ./comparison { Comparison }
 import ./culprit
-import ./difference
-import ./growth
-import ./moves
 import ./rect { Direction, Rect }
 import ./tiles { Block }
 import ./tree { Node }
-
-// A tree, and when it was scanned.
-pub data Snapshot {
-  top: Node,
-  scanned: Moment,
-  no_longer_skipped: List<Text> = [],  // the names that it skipped and the newer scan didn't
-}
-
-// `warnings` are the reasons to think that the wrong listings are being compared.
-pub data Comparison {
-  since: Moment,
-  warnings: List<Text>,
-  changes: Frozen<Changes>,
-  moved_in: Int,  // the bytes that moved into the jump's folder from outside it
-}
 
 pub type App {
   pub readonly comparison: Comparison? = none,
@@ -50,56 +32,31 @@ spec fn is_at_culprit(app: App) -> Bool {
   culprit.is_answer(app.trail, 0) and culprit.is_fair(app.trail)
 }
 
-// It has no blocks until it's given a size.
 pub fn App.new(take top: Node) -> App {
   claim result.trail == [Frozen.of(old top)] and result.comparison is none
 
-  App {
-    trail: [Frozen.of(top)],
-    area: Rect { x: 0, y: 0, width: 0, height: 0 },
-    blocks: Frozen.of([]),
-    selected_name: none,
-  }
+  App.at_top(Frozen.of(top))
 }
 
 // It starts at the folder that explains the growth.
-pub fn App.comparing(now: Snapshot, take older: Snapshot) -> App {
-  claim growth.is_compared(result.trail[0].value, now.top, :seen(Frozen.of((old older).top)))
-  claim result.comparison?.since == (old older).scanned
+pub fn App.comparing(take comparison: Comparison) -> App {
+  claim identical(result.trail[0], (old comparison).top) and result.comparison == old comparison
   claim is_at_culprit(result)
 
-  // The list adds up to the growth on the map.
-  claim result.comparison is some(comparison)
-    and comparison.changes.value.net() == culprit.grown(result.trail[0].value)
-
-  found = difference.between(Frozen.of(now.top), Frozen.of(older.top))
-  moved = moves.pair(take found.gone, take found.arrived)
-  warnings = mismatches(now, older)
-  var app = App.new(growth.compare(now.top, take older.top))
-  listed = Changes.of(found.folders, moved)
-  if listed.net() != culprit.grown(app.trail[0].value) { panic("the changes don't add up") }
-  landing = culprit.find(app.trail[0]) else [app.trail[0]]
-  app.comparison = Comparison {
-    since: older.scanned,
-    warnings,
-    changes: Frozen.of(listed),
-    moved_in: moves.bytes_into(moved, found.folders, landing[1..].map(node => copy node.name)),
-  }
-
+  var app = App.at_top(comparison.top)
+  app.comparison = comparison
   app.jump_to_growth()
   app
 }
 
-// These are only warnings, since a shared drive can be mounted anywhere, and clocks differ.
-fn mismatches(now: Snapshot, older: Snapshot) -> List<Text> {
-  var warnings = List<Text>()
-  if older.scanned > now.scanned { warnings.push("The --since listing is the newer of the two") }
-  if older.top.name != now.top.name { warnings.push("The --since listing is of {older.top.name}") }
-  if not older.no_longer_skipped.is_empty() {
-    warnings.push("The --since listing skipped {older.no_longer_skipped.join(", ")}")
+// It has no blocks until it's given a size.
+fn App.at_top(take top: Frozen<Node>) -> App {
+  App {
+    trail: [top],
+    area: Rect { x: 0, y: 0, width: 0, height: 0 },
+    blocks: Frozen.of([]),
+    selected_name: none,
   }
-
-  warnings
 }
 
 pub fn App.current(self) -> Frozen<Node> { @trail[@trail.size - 1] }

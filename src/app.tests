@@ -1,4 +1,5 @@
 import random
+import ./comparison { Snapshot }
 import ./samples { many_files, random_sketch, tree_of }
 
 fn opened(sketch: Str, width: Size = 80, height: Size = 21) -> App {
@@ -100,7 +101,8 @@ test "whatever the user does, a block is selected and the blocks add up" (steps:
 test "every line of the list leads to a folder on the map" (seed: u64) {
   var rng = random.new(seed)
   now = Snapshot { top: tree_of(random_sketch(edit rng, 4)), scanned: Moment.epoch() }
-  var app = App.comparing(now, Snapshot { ..now, top: tree_of(random_sketch(edit rng, 4)) })
+  older = Snapshot { ..now, top: tree_of(random_sketch(edit rng, 4)) }
+  var app = App.comparing(Comparison.of(now, older))
   app.resize(80, 20)
   lines = (app.comparison else panic("it was just compared")).changes.lines
   for at, line in copy lines {

@@ -63,14 +63,13 @@ fn run_on_screen(edit app: App) -> ui.Ending {
 
 fn load(path: Path, names_to_skip: Set<Text>, since: Path?) -> App {
   older_file = since else return App.new(opening.snapshot_of(opening.open(path, names_to_skip)).top)
-  opening.compare(path, names_to_skip, older_file)
+  App.comparing(opening.compare(path, names_to_skip, older_file))
 }
 
 fn print_report(path: Path, names_to_skip: Set<Text>, older_file: Path) {
   claim never uses files except [files.read]
 
-  comparison =
-    opening.compare(path, names_to_skip, older_file).comparison else panic("it was just compared")
+  comparison = opening.compare(path, names_to_skip, older_file)
   for warning in comparison.warnings { io.print_error("treemap: {report.escape(warning)}") }
   io.write_stdout(report.text(comparison.changes.value)) catch e {
     fail Failure { message: "can't print the report: {e}" }

@@ -1,6 +1,6 @@
 // Gets what's to be shown or compared, from a folder or a saved listing.
 import io
-import ./app { App, Snapshot }
+import ./comparison { Comparison, Snapshot }
 import ./failure { Failure }
 import ./listing { Listing }
 import ./listing_file
@@ -59,12 +59,16 @@ pub fn check_sound(opened: Listing) {
   _ = snapshot_of(opened)
 }
 
-pub fn compare(path: Path, names_to_skip: Set<Text>, older_file: Path) -> App {
-  (now, older) = open_both(path, names_to_skip, older_file)
-  App.comparing(now, older)
+pub fn compare(path: Path, names_to_skip: Set<Text>, older_file: Path) -> Comparison {
+  (now, older, no_longer_skipped) = open_both(path, names_to_skip, older_file)
+  Comparison.of(now, older, no_longer_skipped)
 }
 
-fn open_both(path: Path, names_to_skip: Set<Text>, older_file: Path) -> (Snapshot, Snapshot) {
+fn open_both(
+  path: Path,
+  names_to_skip: Set<Text>,
+  older_file: Path,
+) -> (Snapshot, Snapshot, List<Text>) {
   // A mistake in this one is found before the scan, which may be long.
   saved = listing_file.load(older_file)
   var older = snapshot_of(saved)
@@ -75,8 +79,7 @@ fn open_both(path: Path, names_to_skip: Set<Text>, older_file: Path) -> (Snapsho
   unseen = skip.no_longer_skipped(saved, now)
   if skip.applies_in(saved, left_out) or not unseen.is_empty() {
     older = snapshot_of(skip.mark_unknown(skip.leave_out(saved, left_out), unseen))
-    older.no_longer_skipped = unseen.keys()
   }
 
-  (snapshot_of(now), older)
+  (snapshot_of(now), older, unseen.keys())
 }

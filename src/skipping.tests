@@ -3,6 +3,7 @@ import random
 import system { FakeDisk }
 import extra/term_ui as ui
 import server/scenarios { CommandResult, main_host, read_file, run_command, write_file }
+import ./app { App }
 import ./commands {
   changes_tried, drive_rows, keys, press, rename_on, saved_rows, screen, set_mode, shown,
   start_and_wait, total_in, write_drive, write_monday,
@@ -263,10 +264,10 @@ test "whatever each scan skipped, a drive that stayed the same has no changes" (
   Fs.write_file("new.json", now.encode())
   Fs.write_file("old.json", skip.leave_out(whole, random_names(edit rng)).encode())
   names = random_names(edit rng)
-  app = opening.compare("new.json", names, "old.json")
-  top = app.trail[0].value
+  comparison = opening.compare("new.json", names, "old.json")
+  top = comparison.top.value
   expect all_nodes(top).all(node => node.growth?.bytes == 0)
-  expect app.comparison?.changes.lines.is_empty() == true
+  expect comparison.changes.lines.is_empty()
 
   // What the older scan skipped hides nothing, and makes no size doubtful.
   alone = skip.leave_out(now, names).to_tree()
@@ -281,7 +282,8 @@ test "no screen says that something couldn't be read, if it was only skipped" (s
   folder = "a/".repeat(rng.below(3))
   Fs.write_file("old.json", listing_of("{folder}x={rng.below(9)} {folder}it!").encode())
   Fs.write_file("new.json", listing_of("{folder}x={rng.below(9)} {folder}it/x=5").encode())
-  var app = opening.compare("new.json", Set(), "old.json"), session = ui.Session.new((80, 24))
+  var app = App.comparing(opening.compare("new.json", Set(), "old.json"))
+  var session = ui.Session.new((80, 24))
   for key in ["t", "c", "c"] + List.filled_by(8, _ => keys[rng.below(keys.size)]) {
     session.send_keys(key, uses_alt: false)
     frame = session.render((edit provider) => with ui.View = edit provider { view.show(edit app) })

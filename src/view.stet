@@ -1,7 +1,8 @@
 // What the screen shows, and what each key does.
 import extra/term_ui as ui
 import extra/tui { Style }
-import ./app { App, Comparison }
+import ./app { App }
+import ./comparison { Comparison }
 import ./labels
 import ./list_view
 import ./paint

@@ -1,5 +1,5 @@
 // A Session runs the view with no terminal.
-import ./app { Snapshot }
+import ./comparison { Snapshot }
 import ./samples { many_files, tree_of }
 import ./tree
 
@@ -112,8 +112,10 @@ test "the screen doesn't depend on the size that the terminal had before" (
 
 fn comparing(before: Str, now: Str) -> App {
   App.comparing(
-    Snapshot { top: tree_of(now), scanned: Moment.epoch() + 48h },
-    Snapshot { top: tree_of(before), scanned: Moment.epoch() + 90m },
+    Comparison.of(
+      Snapshot { top: tree_of(now), scanned: Moment.epoch() + 48h },
+      Snapshot { top: tree_of(before), scanned: Moment.epoch() + 90m },
+    )
   )
 }
 
@@ -176,9 +178,10 @@ test "a listing that's newer, or of another folder, gets a warning" {
   now = Snapshot { top: tree_of("a/x=1"), scanned: Moment.epoch() }
   newer = Snapshot { ..now, scanned: Moment.epoch() + 1s }
   other = Snapshot { ..now, top: samples.find(now.top, "a") }
-  expect render(App.comparing(now, newer)).text().contains("is the newer of the two")
-  expect render(App.comparing(now, other)).text().contains("The --since listing is of a")
-  expect not render(App.comparing(now, now)).text().contains("--since")
+  screens = [newer, other, now].map(older => render(App.comparing(Comparison.of(now, older))))
+  expect screens[0].text().contains("is the newer of the two")
+  expect screens[1].text().contains("The --since listing is of a")
+  expect not screens[2].text().contains("--since")
 }
 
 test "a long warning wraps, and leaves room for the others and the map" {
@@ -186,10 +189,10 @@ test "a long warning wraps, and leaves room for the others and the map" {
   older = Snapshot {
     top: tree.Node.holding("/new\nline/{"long/".repeat(20)}drive", :folder, []),
     scanned: Moment.epoch() + 1s,
-    no_longer_skipped: List.filled_by(1000, index => "name{index}"),
   }
 
-  lines = render(App.comparing(now, older), size: (80, 24)).text().lines()
+  skipped = List.filled_by(1000, index => "name{index}")
+  lines = render(App.comparing(Comparison.of(now, older, skipped)), size: (80, 24)).text().lines()
   expect lines[1] == "The --since listing is the newer of the two"
   expect lines[2] + lines[3] == "The --since listing is of /new\\nline/{"long/".repeat(20)}drive"
   expect lines[4].starts_with("The --since listing skipped name0, ") and lines[6].ends_with("…")
