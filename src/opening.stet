@@ -5,7 +5,7 @@ import ./failure { Failure }
 import ./listing { Listing }
 import ./listing_file
 import ./scan
-import ./skip
+import ./skip { Adjustment }
 import ./tree
 
 const progress_interval = 200ms
@@ -60,26 +60,25 @@ pub fn check_sound(opened: Listing) {
 }
 
 pub fn compare(path: Path, names_to_skip: Set<Text>, older_file: Path) -> Comparison {
-  (now, older, no_longer_skipped) = open_both(path, names_to_skip, older_file)
-  Comparison.of(now, older, no_longer_skipped)
+  // A mistake in the older listing is found before the scan, which may be long.
+  checked = CheckedListing.load(older_file)
+  opened = open(path, names_to_skip)
+  adjustment = Adjustment.between(checked.saved, opened, names_to_skip)
+  older = checked.into_snapshot(adjustment)
+  now = snapshot_of(opened)
+  _ = take opened  // Its rows would otherwise take up memory throughout the comparison.
+  Comparison.of(now, older, adjustment.no_longer_skipped.keys())
 }
 
-fn open_both(
-  path: Path,
-  names_to_skip: Set<Text>,
-  older_file: Path,
-) -> (Snapshot, Snapshot, List<Text>) {
-  // A mistake in this one is found before the scan, which may be long.
-  saved = listing_file.load(older_file)
-  var older = snapshot_of(saved)
-  now = open(path, names_to_skip)
+// The check builds the listing's tree. That's kept, since most comparisons can use it as it is.
+type CheckedListing { saved: Listing, as_saved: Snapshot }
 
-  // A folder that only one scan skipped would otherwise seem to have been removed, or to be new.
-  left_out = names_to_skip.union(skip.skipped_in(now))
-  unseen = skip.no_longer_skipped(saved, now)
-  if skip.applies_in(saved, left_out) or not unseen.is_empty() {
-    older = snapshot_of(skip.mark_unknown(skip.leave_out(saved, left_out), unseen))
-  }
+fn CheckedListing.load(file: Path) -> CheckedListing {
+  saved = listing_file.load(file)
+  as_saved = snapshot_of(saved)
+  CheckedListing { saved, as_saved }
+}
 
-  (snapshot_of(now), older, unseen.keys())
+fn CheckedListing.into_snapshot(take self, adjustment: Adjustment) -> Snapshot {
+  if adjustment.changes(@saved) { snapshot_of(adjustment.apply(@saved)) } else { take @as_saved }
 }

@@ -1,4 +1,4 @@
-// Leaves out the folders that the user names.
+// Leaves out the folders that the user names, and reconciles two scans that skipped differently.
 import ./listing { Depth, Listing, Row }
 
 // A name as it was typed. A shell adds a final slash when it completes one.
@@ -87,20 +87,42 @@ pub fn leave_out(saved: Listing, names: Set<Text>) -> Listing {
   Listing { folder: saved.folder, scanned: saved.scanned, rows }
 }
 
+// What's done to an older listing before it's compared. Without it, a folder that only one scan
+// skipped would seem to have been removed, or to be new.
+pub data Adjustment {
+  skipped_now: Set<Text>,        // these folders are left out of the older listing too
+  no_longer_skipped: Set<Text>,  // these are shown now, so what they held before is unknown
+}
+
+// `names_to_skip` are the ones that `now` was opened with, which needn't match any of its folders.
+pub fn Adjustment.between(older: Listing, now: Listing, names_to_skip: Set<Text>) -> Adjustment {
+  Adjustment {
+    skipped_now: names_to_skip.union(skipped_in(now)),
+    no_longer_skipped: with_a_folder_in(now, skipped_in(older)),
+  }
+}
+
+pub fn Adjustment.changes(self, older: Listing) -> Bool {
+  applies_in(older, @skipped_now) or not @no_longer_skipped.is_empty()
+}
+
+pub fn Adjustment.apply(self, older: Listing) -> Listing {
+  mark_unknown(leave_out(older, @skipped_now), @no_longer_skipped)
+}
+
 // The names of the folders that a listing has left out.
-pub fn skipped_in(saved: Listing) -> Set<Text> {
+fn skipped_in(saved: Listing) -> Set<Text> {
   Set.of(saved.rows.filter_map(row => if row.found is :skipped { copy row.name } else { none }))
 }
 
-// The names that the older scan skipped, but that the newer has a folder for.
-pub fn no_longer_skipped(older: Listing, now: Listing) -> Set<Text> {
-  names = skipped_in(older)
+// Returns those of the names that the listing has a folder for, in the order of its rows.
+fn with_a_folder_in(saved: Listing, take names: Set<Text>) -> Set<Text> {
   if names.is_empty() { return names }
-  Set.of(now.rows.filter_map(row => if applies(names, row) { copy row.name } else { none }))
+  Set.of(saved.rows.filter_map(row => if applies(names, row) { copy row.name } else { none }))
 }
 
 // Turns the skipped folders with these names into ones whose contents are unknown.
-pub fn mark_unknown(take saved: Listing, names: Set<Text>) -> Listing {
+fn mark_unknown(take saved: Listing, names: Set<Text>) -> Listing {
   for edit row in saved.rows {
     if row.found is :skipped and names.has(row.name) { row.found = :unreadable }
   }
