@@ -17,7 +17,7 @@ pub type Descent {
 
 // The caller keeps `top` open.
 pub fn Descent.new(top: OpenFile) -> Descent {
-  Descent { top: top.id(), top_changed: examine(top).changed }
+  Descent { top: top.id(), top_changed: metadata_of_handle(top).changed }
 }
 
 // How far below the top the current folder is.
@@ -54,7 +54,7 @@ pub fn Descent.list(edit self) -> List<Entry> {
   entries
 }
 
-// Examines an item in the current folder.
+// Returns the metadata of an item in the current folder. It follows no link.
 pub fn Descent.metadata_of(edit self, name: [u8]) -> Metadata {
   @reopen()
   match FileInfo.stat(:below(@innermost(), name), false) {
@@ -75,11 +75,11 @@ pub fn Descent.birth_of(edit self, name: [u8]) -> FileTime? {
 // Returns whether the current folder may have gained or lost an item since it was entered.
 pub fn Descent.may_have_changed(edit self) -> Bool {
   @reopen() catch _ { return true }
-  now = examine(@innermost()) catch _ { return true }
+  now = metadata_of_handle(@innermost()) catch _ { return true }
   now.changed != (@steps.last()?.metadata.changed else @top_changed)
 }
 
-fn examine(folder: OpenFile) -> Metadata {
+fn metadata_of_handle(folder: OpenFile) -> Metadata {
   match FileInfo.stat_of(folder) {
     :ok(metadata) => metadata
     :failed(reason) => fail reason
@@ -90,10 +90,12 @@ fn Descent.innermost(self) -> FileId { @handles.last()?.id() else @top }
 
 // Opens a folder in the innermost one that's open, and keeps its handle.
 fn Descent.open(edit self, name: [u8]) -> Metadata {
+  // The slash asks for a folder, so a file that has taken its name isn't opened.
+  folder_name = concat([name, "/"])
   loop {
-    match Disk.open(:below(@innermost(), concat([name, "/"])), :read, :default) {
+    match Disk.open(:below(@innermost(), folder_name), :read, :default) {
       :ok(handle) => {
-        metadata = examine(handle)
+        metadata = metadata_of_handle(handle)
         @handles.push_back(handle)
         if @handles.size > most_handles { _ = @handles.pop_front() }
         return metadata

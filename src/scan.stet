@@ -37,9 +37,9 @@ fn full_path_of(top: io.Folder, path: Path) -> Text {
 }
 
 fn read_rows(top: io.Folder, names_to_skip: Set<Text>, on_progress: fn(Size)) -> List<Row> {
-  var progress = Progress { names_to_skip, descent: Descent.new(top.handle) }
-  progress.read_folder(on_progress)
-  forget_contents(take progress.rows, progress.departed)
+  var scanner = Scanner { names_to_skip, descent: Descent.new(top.handle) }
+  scanner.read_folder(on_progress)
+  forget_contents(take scanner.rows, scanner.departed)
 }
 
 // Tells one folder from another, whatever their names.
@@ -48,14 +48,15 @@ data FolderId { device: Int, inode: Int }
 fn id_of(folder: Metadata) -> FolderId { FolderId { device: folder.device, inode: folder.inode } }
 
 // A folder as the scan first saw it. Moving it, like any other change, makes `changed` later.
-data Sighting { id: FolderId, changed: FileTime }
+data FirstLook { id: FolderId, changed: FileTime }
 
-type Item = folder(Sighting) | other(Found) | gone
+type Item = folder(FirstLook) | other(Found) | gone
 
 // `entered` is the folder that had the name when its turn came.
-data Subfolder { name: List<u8>, row: Size, first: Sighting, entered: FolderId }
+data Subfolder { name: List<u8>, row: Size, first: FirstLook, entered: FolderId }
 
-type Progress {
+// The whole state of a scan that's under way.
+type Scanner {
   names_to_skip: Set<Text>,
   descent: Descent,
   rows: List<Row> = [],
@@ -64,7 +65,7 @@ type Progress {
 }
 
 // Adds the rows for all that's below the current folder. It only fails if that can't be listed.
-fn Progress.read_folder(edit self, on_progress: fn(Size)) {
+fn Scanner.read_folder(edit self, on_progress: fn(Size)) {
   entries = @descent.list()
 
   // Whatever may be a folder is examined at once, since another may have its name by its turn.
@@ -94,7 +95,7 @@ fn Progress.read_folder(edit self, on_progress: fn(Size)) {
 }
 
 // Adds a folder's row, and returns none unless the scan is now inside it.
-fn Progress.enter(edit self, name: [u8]) -> FolderId? {
+fn Scanner.enter(edit self, name: [u8]) -> FolderId? {
   // The scan stays out of a named folder, and out of no other unless it's too deep.
   claim if (old @names_to_skip).has(system.decode_file_name(name))
       or (old @descent).depth() + 1 == listing.max_levels {
@@ -105,23 +106,41 @@ fn Progress.enter(edit self, name: [u8]) -> FolderId? {
 
   claim identical(@names_to_skip, old @names_to_skip)
 
-  row = @rows.size
-  @add(name, :unreadable)
-  if @rows[row].found is :skipped or @rows[row].depth == listing.max_levels { return none }
-  metadata = @descent.enter(name) catch _ { return none }
-  @rows[row].found = :folder
+  row = @row_for(name, :folder)
+  if skip.applies(@names_to_skip, row) {
+    @rows.push(Row { ..row, found: :skipped })
+    return none
+  }
+
+  // What's in a folder at the last level would be too deep for a listing.
+  if row.depth == listing.max_levels {
+    @rows.push(Row { ..row, found: :unreadable })
+    return none
+  }
+
+  metadata = @descent.enter(name) catch _ {
+    @rows.push(Row { ..row, found: :unreadable })
+    return none
+  }
+
+  @rows.push(row)
   id_of(metadata)
 }
 
-// A folder is skipped here, so that one that can't even be examined is skipped too.
-fn Progress.add(edit self, name: [u8], found: Found) {
-  var row = Row { depth: @descent.depth() + 1, name: system.decode_file_name(name), found }
+// Adds the row of a file, or of an item that couldn't be examined. If that was listed as a folder,
+// it's skipped like any other.
+fn Scanner.add(edit self, name: [u8], found: Found) {
+  var row = @row_for(name, found)
   if skip.applies(@names_to_skip, row) { row.found = :skipped }
   @rows.push(row)
 }
 
+fn Scanner.row_for(self, name: [u8], found: Found) -> Row {
+  Row { depth: @descent.depth() + 1, name: system.decode_file_name(name), found }
+}
+
 // Some disks list a name without its kind. That's only taken for a folder once it's seen to be one.
-fn Progress.examine(edit self, entry: Entry) -> Item {
+fn Scanner.examine(edit self, entry: Entry) -> Item {
   metadata = @descent.metadata_of(entry.name) catch reason {
     if entry.kind is :folder { return :other(:unreadable) }
     return if reason is :missing and entry.kind is not :unknown {
@@ -134,15 +153,17 @@ fn Progress.examine(edit self, entry: Entry) -> Item {
   if metadata.kind is :folder {
     edit latest = @last_changed.get_or_insert(id_of(metadata), metadata.changed)
     if metadata.changed > latest { latest = metadata.changed }
-    return :folder(Sighting { id: id_of(metadata), changed: metadata.changed })
+    return :folder(FirstLook { id: id_of(metadata), changed: metadata.changed })
   }
 
+  // If it was listed as a folder, that has left and something else has taken its name. But that
+  // would have changed the current folder, so if it's unchanged, the disk listed the wrong kind.
   if entry.kind is :folder and @descent.may_have_changed() { return :other(:unreadable) }
   :other(if ByteCount.of(metadata.size) is some(bytes) { :file(bytes) } else { :unmeasured })
 }
 
 // Returns whether a subfolder that was read has left the current folder, or may have.
-fn Progress.has_left(edit self, subfolder: Subfolder) -> Bool {
+fn Scanner.has_left(edit self, subfolder: Subfolder) -> Bool {
   first = subfolder.first
   now = @descent.metadata_of(subfolder.name) catch _ { return true }
   if now.kind is not :folder { return true }
