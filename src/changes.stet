@@ -12,7 +12,7 @@ pub type Place = folder(names: List<Text>, mark: Mark?) | elsewhere
 pub type Amount = Int where it > 0
 pub data Line { group: Group, bytes: Amount, place: Place }
 
-// If a scan couldn't read something, the line `unknown` comes after these.
+// If a scan didn't see everything, the line `unknown` comes after these.
 pub data Changes { lines: List<Line>, has_unknown: Bool }
 
 // A folder needs 5% of its group's total to get a line, which is one part in this many.
@@ -28,11 +28,11 @@ spec fn gained(changes: [Int]) -> Int {
 
 pub fn Changes.of(folders: [Folder], moved: [Move]) -> Changes {
   // Each gain, loss and move is counted once, and no folder cancels another.
-  claim result.total(:grew) == gained(moves.leave_out(moved, folders))
+  claim result.total(:grew) == gained(moves.net_changes(moved, folders))
   claim result.total(:grew) - result.total(:shrank) == folders.sum(folder => folder.change)
   claim result.total(:moved) == moved.sum(move => move.bytes)
 
-  (gains, losses) = split(moves.leave_out(moved, folders))
+  (gains, losses) = split(moves.net_changes(moved, folders))
   lines = rank(:grew, folders, gains)
     + rank(:shrank, folders, losses)
     + rank(:moved, folders, moves.arrivals(moved, folders.size))

@@ -7,7 +7,7 @@ fn changes_of(before: Str, now: Str) -> Changes {
   Changes.of(found.folders, moves.pair(found.gone, found.arrived))
 }
 
-// Returns the lines as the ticket writes them.
+// Returns the lines as --report prints them, but with spaces for tabs and commas between lines.
 fn listed(before: Str, now: Str) -> Text {
   changes = changes_of(before, now)
   var lines = changes.lines.map(line => match line.place {
@@ -80,8 +80,8 @@ test "the largest sizes don't overflow" {
   expect listed("a/f={most} b/g=0", "b/f={most}") == "moved {most} b/"
 }
 
-// The model follows the ticket's words, and works on whole paths. A folder's path has its final
-// slash, and the top's is empty.
+// The model follows the rules in README.md and NOTES.md, and works on whole paths. A folder's path
+// has its final slash, and the top's is empty.
 data Scan { found: Map<Text, Found> }
 
 fn Scan.new(sketch: Str) -> Scan {

@@ -38,7 +38,7 @@ pub fn path_of(trail: [Frozen<Node>], columns: Size) -> Text {
   path
 }
 
-// This scan or the older one couldn't read all of it.
+// This scan or the older one didn't see all of it.
 spec fn is_in_doubt(node: Node) -> Bool {
   not node.is_complete or (node.growth is some(change) and not change.is_exact)
 }

@@ -11,7 +11,9 @@ pub type Depth = Int where 1 <= it <= max_levels
 pub type Found =
   | file(ByteCount)
   | folder
-  // A folder that couldn't be read to its end. Listings from before `unmeasured` use it for both.
+  // A folder whose contents aren't wholly known. It couldn't be read to its end, was too deep to
+  // enter, or left during the scan. In a comparison, it may also be one that only the older scan
+  // skipped. Listings from before `unmeasured` use this for those items too.
   | unreadable
   // Something whose size couldn't be found, and that isn't known to be a folder.
   | unmeasured

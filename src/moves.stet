@@ -40,7 +40,7 @@ pub fn pair(take gone: List<File>, take arrived: List<File>) -> List<Move> {
 fn likeness(file: File) -> (Int, Str) { (file.bytes, file.name[..]) }
 
 // Returns each folder's gain, or its loss as a negative number, once the moves are left out.
-pub fn leave_out(moves: [Move], folders: [Folder]) -> List<Int> {
+pub fn net_changes(moves: [Move], folders: [Folder]) -> List<Int> {
   // A move neither makes bytes nor loses them.
   claim result.size == folders.size and result.sum() == folders.sum(folder => folder.change)
 

@@ -32,7 +32,7 @@ test "a file hasn't moved from or to a place that a scan couldn't read" {
 test "a move is left out at both ends, and counted where it arrived" {
   found = difference.between(Frozen.of(tree_of("b/f=5 b/g=1")), Frozen.of(tree_of("a/f=5 a/h=2")))
   moves = pair(found.gone, found.arrived)
-  expect leave_out(moves, found.folders) == [0, -2, 1] and arrivals(moves, 3) == [0, 0, 5]
+  expect net_changes(moves, found.folders) == [0, -2, 1] and arrivals(moves, 3) == [0, 0, 5]
 }
 
 test "what moved within a folder, or out of it, didn't move into it" {

@@ -63,7 +63,8 @@ fn check_replaceable(file: Path) {
   }
 }
 
-// A save can't replace what's in any of the others, and reading one may wait forever.
+// A folder, a pipe, a socket or a character device has no contents that a save could replace, and
+// reading one may wait forever.
 fn holds_data(stat: io.Stat) -> Bool { stat.kind is not (:folder | :pipe | :socket | :char_device) }
 
 // Fails if a save to this path can't succeed. A disk that's full or busy now may not be by then.

@@ -5,7 +5,8 @@ pub type ByteCount = Int where it >= 0
 pub type Kind =
   | file
   | folder
-  // Something that couldn't be read to its end. Its children are what was seen before that.
+  // Something that the scan didn't see all of. It couldn't be read or measured, was too deep, left
+  // during the scan, or was skipped by only the older of two scans. Its children are what was seen.
   // `is_folder` is whether the scan knew it to be one.
   | unreadable(is_folder: Bool)
   // Some of a folder's children, which are too small to draw one by one. It has no name.
@@ -14,14 +15,14 @@ pub type Kind =
 // The sizes add up to more than an Int holds, which is 8 EiB.
 pub data TooLarge {}
 
-// The change since an older scan. If either scan couldn't read everything, it isn't exact, and is
-// the change in what both could see.
+// The change since an older scan. If either scan didn't see everything, for any of the reasons that
+// make a node `unreadable`, it isn't exact, and is the change in what both saw.
 pub data Growth { bytes: Int, is_exact: Bool }
 
 pub type Node {
   pub readonly name: Text,
   pub readonly kind: Kind,
-  // What couldn't be read isn't in these two, so they're lower bounds unless `is_complete`.
+  // What the scan didn't see isn't in these two, so they're lower bounds unless `is_complete`.
   pub readonly bytes: ByteCount,
   pub readonly files: Int,
   pub readonly is_complete: Bool,
