@@ -1,5 +1,5 @@
 // Finds which files are known to have come, gone or changed size between two scans.
-import ./growth { Sighting }
+import ./sighting { Sighting, is_unread }
 import ./tree { ByteCount, Node }
 
 // A folder is `kept` unless it's known to be new or gone.
@@ -20,9 +20,13 @@ pub data File { folder: Size, name: Text, bytes: ByteCount }
 pub data Difference { folders: List<Folder> = [], arrived: List<File> = [], gone: List<File> = [] }
 
 // A file and a folder that took each other's place are two items.
-type Item = arrived(ByteCount) | gone(ByteCount) | folder(now: Sighting, before: Sighting)
+type Item =
+  | arrived(ByteCount)
+  | gone(ByteCount)
+  | folder(name: Text, now: Sighting, before: Sighting)
 
-// What may have changed directly in one folder. A folder's name has its slash, to sort as paths do.
+// What may have changed directly in one folder. Each item comes with its path from there, to be
+// sorted by. That's a file's name, or a folder's name and a slash.
 type Contents { items: List<(Text, Item)> = [], change: Int = 0 }
 
 pub fn between(now: Frozen<Node>, before: Frozen<Node>) -> Difference {
@@ -31,23 +35,29 @@ pub fn between(now: Frozen<Node>, before: Frozen<Node>) -> Difference {
   difference
 }
 
-fn Difference.add_folder(edit self, name: Str, parent: Size?, now: Sighting, before: Sighting) {
+fn Difference.add_folder(
+  edit self,
+  take name: Text,
+  parent: Size?,
+  now: Sighting,
+  before: Sighting,
+) {
   Contents { items, change } = contents_of(now, before)
   folder = @folders.size
   is_read = now.exact_bytes() is not none and before.exact_bytes() is not none
   @folders.push(Folder { name, parent, fate: fate_of(now, before), is_read, change })
-  for (item_name, item) in take items {
-    match item {
-      :arrived(bytes) => @arrived.push(File { folder, name: item_name, bytes })
-      :gone(bytes) => @gone.push(File { folder, name: item_name, bytes })
-      :folder(is_now, was) => @add_folder(item_name[..item_name.size - 1], folder, is_now, was)
+  for (path, item) in take items {
+    match take item {
+      :arrived(bytes) => @arrived.push(File { folder, name: path, bytes })
+      :gone(bytes) => @gone.push(File { folder, name: path, bytes })
+      :folder(inner, is_now, was) => @add_folder(inner, folder, is_now, was)
     }
   }
 }
 
 fn contents_of(now: Sighting, before: Sighting) -> Contents {
-  children = children_of(now)
-  earlier = children_of(before)
+  children = now.children()
+  earlier = before.children()
 
   // Most folders list the same names in the same order, and those need no lookup.
   var contents = Contents {}, at = 0
@@ -58,72 +68,47 @@ fn contents_of(now: Sighting, before: Sighting) -> Contents {
 
   var unmatched = Map.of(earlier[at..], child => (copy child.name, copy child))
   for child in children[at..] {
-    was = unmatched.swap_remove(child.name).map(found => Sighting.seen(found)) else unlisted(before)
+    was = unmatched.swap_remove(child.name).map(found => Sighting.seen(found))
+      else before.unlisted()
     contents.add(child.name, :seen(child), was)
   }
 
-  for name, child in unmatched { contents.add(name, unlisted(now), :seen(child)) }
+  for name, child in unmatched { contents.add(name, now.unlisted(), :seen(child)) }
   contents.items.sort_by(item => item.0[..])
   contents
-}
-
-spec fn is_unread(sighting: Sighting) -> Bool {
-  sighting is :hidden or (sighting is :seen(node) and node.kind is :unreadable(_))
 }
 
 fn Contents.add(edit self, name: Str, now: Sighting, before: Sighting) {
   // No file has come, gone or changed at a path that either scan couldn't read.
   claim if is_unread(now) or is_unread(before) {
     @change == old @change
-      and @items.count(item => item.1 is not :folder(_, _))
-        == (old @items).count(item => item.1 is not :folder(_, _))
+      and @items.count(item => item.1 is not :folder(_, _, _))
+        == (old @items).count(item => item.1 is not :folder(_, _, _))
   }
 
-  match (file_bytes(now), file_bytes(before)) {
+  match (now.file_bytes(), before.file_bytes()) {
     (some(bytes), some(bytes_before)) => @change += bytes - bytes_before
-    (some(bytes), none) if is_no_file(before) => {
+    (some(bytes), none) if before.is_no_file() => {
       @change += bytes
       @items.push((name, :arrived(bytes)))
     }
-    (none, some(bytes)) if is_no_file(now) => {
+    (none, some(bytes)) if now.is_no_file() => {
       @change -= bytes
       @items.push((name, :gone(bytes)))
     }
     else => {}
   }
 
-  if children_of(now).size + children_of(before).size > 0 {
-    @items.push(("{name}/", :folder(now, before)))
+  if now.children().size + before.children().size > 0 {
+    @items.push(("{name}/", :folder(name, now, before)))
   }
-}
-
-// What a scan says about a name that it doesn't list in this folder.
-fn unlisted(folder: Sighting) -> Sighting {
-  if folder.lists_everything() { :absent } else { :hidden }
-}
-
-fn file_bytes(sighting: Sighting) -> ByteCount? {
-  if sighting is :seen(node) and node.kind is :file { node.bytes } else { none }
-}
-
-fn children_of(sighting: Sighting) -> [Frozen<Node>] {
-  if sighting is :seen(node) { node.children } else { [] }
-}
-
-// What couldn't be read may be a file, since older listings don't say.
-fn is_no_file(sighting: Sighting) -> Bool {
-  sighting is :absent or (sighting is :seen(node) and node.kind is :folder)
-}
-
-fn is_no_folder(sighting: Sighting) -> Bool {
-  sighting is :absent or (sighting is :seen(node) and node.kind is :file)
 }
 
 fn fate_of(now: Sighting, before: Sighting) -> Fate {
   claim if is_unread(now) { result is not :removed }
   claim if is_unread(before) { result is not :new }
 
-  if is_no_folder(before) { :new } else if is_no_folder(now) { :removed } else { :kept }
+  if before.is_no_folder() { :new } else if now.is_no_folder() { :removed } else { :kept }
 }
 
 // Returns the names that lead from the top to this folder.

@@ -1,10 +1,8 @@
 // Compares a tree with an older scan.
+import ./sighting { Sighting, earlier_child }
 import ./tree { Growth, Node }
 
 pub type Trend = grew | shrank | unchanged | unknown
-
-// What a scan says about one path. `hidden` means that it couldn't read the folder above.
-pub type Sighting = seen(Frozen<Node>) | absent | hidden
 
 spec fn holds_unreadable(node: Node) -> Bool {
   node.kind is :unreadable(_) or any child in node.children { holds_unreadable(child.value) }
@@ -45,17 +43,6 @@ pub spec fn is_compared(shown: Node, now: Node, earlier: Sighting) -> Bool {
     and every at, child in now.children {
       is_compared(shown.children[at].value, child.value, earlier_child(earlier, child.name))
     }
-}
-
-spec fn earlier_child(earlier: Sighting, name: Str) -> Sighting {
-  :seen(before) = earlier else return earlier
-  if last_named(before.children, name) is some(child) { return :seen(child) }
-  if before.kind is :unreadable(_) { :hidden } else { :absent }
-}
-
-spec fn last_named(nodes: [Frozen<Node>], name: Str) -> Frozen<Node>? {
-  last = try nodes.last()
-  if last.name == name { last } else { last_named(nodes[..nodes.size - 1], name) }
 }
 
 // Where both scans read everything, growth is the difference in size. Elsewhere it isn't exact, and
@@ -120,10 +107,8 @@ fn compare_node(now: Node, earlier: Sighting) -> Node {
 
     child_earlier: Sighting = if by_name.get(child.name) is some(found) {
       :seen(found)
-    } else if earlier.lists_everything() {
-      :absent
     } else {
-      :hidden
+      earlier.unlisted()
     }
 
     prove identical(child_earlier, earlier_child(earlier, child.name))
@@ -139,61 +124,22 @@ fn compare_node(now: Node, earlier: Sighting) -> Node {
     added = if now.kind is :file and earlier.lists_everything() { now.bytes } else { in_children }
 
     // An item is only known to be gone if what's now in its folder's place was read to its end.
-    removed = if now.kind is :unreadable(_) { 0 } else { earlier.removed_bytes(now) }
+    removed = if now.kind is :unreadable(_) { 0 } else { removed_bytes(earlier, now) }
     Growth { bytes: added - removed, is_exact: false }
   }
 
   now.compared(growth, children)
 }
 
-fn Sighting.children_by_name(self) -> Map<Text, Frozen<Node>> {
-  claim every name: Text {
-    match earlier_child(self, name) {
-      :seen(child) => result.get(name) is some(found) and identical(found, child)
-      :absent | :hidden => not result.has(name)
-    }
-  }
-
-  :seen(node) = self else return Map()
-  var by_name = Map<Text, Frozen<Node>>()
-  by_name.reserve(node.children.size)
-  for at, child in node.children {
-    invariant every name: Text {
-      identical(by_name.get(name), last_named(node.children[..at], name))
-    }
-
-    by_name[child.name] = child
-  }
-
-  by_name
-}
-
-// Returns whether an item that the scan doesn't list here really wasn't here.
-pub fn Sighting.lists_everything(self) -> Bool {
-  match self {
-    :seen(node) => node.kind is not :unreadable(_)
-    :absent => true
-    :hidden => false
-  }
-}
-
-pub fn Sighting.exact_bytes(self) -> Int? {
-  match self {
-    :seen(node) => if node.is_complete { node.bytes } else { none }
-    :absent => 0
-    :hidden => none
-  }
-}
-
 // What an item has lost: the children that had no match, or the file whose place it took.
-fn Sighting.removed_bytes(self, now: Node) -> Int {
+fn removed_bytes(earlier: Sighting, now: Node) -> Int {
   claim if now.kind is not :unreadable(_) {
-    result == if self is :seen(before) { known_gone(before.value, now) } else { 0 }
+    result == if earlier is :seen(before) { known_gone(before.value, now) } else { 0 }
   }
 
   claim result >= 0
 
-  :seen(node) = self else return 0
+  :seen(node) = earlier else return 0
   if node.kind is :file { return node.bytes }
   names = Set.of(now.children.map(child => copy child.name))
   node.children.sum(child => if names.has(child.name) { 0 } else { child.bytes })
