@@ -1,6 +1,6 @@
 import random
 import ./listing { Found }
-import ./samples { compared, listing_of, random_sketch, tree_of }
+import ./samples { compared, listing_of, paths_in, random_sketch, tree_of }
 
 fn changes_of(before: Str, now: Str) -> Changes {
   found = difference.between(Frozen.of(tree_of(now)), Frozen.of(tree_of(before)))
@@ -85,14 +85,7 @@ test "the largest sizes don't overflow" {
 data Scan { found: Map<Text, Found> }
 
 fn Scan.new(sketch: Str) -> Scan {
-  var found = Map<Text, Found>(), names = List<Text>()
-  for row in listing_of(sketch).rows {
-    names.truncate(row.depth - 1)
-    names.push(row.name)
-    found[names.join("/")] = row.found
-  }
-
-  Scan { found }
+  Scan { found: Map.of_pairs(paths_in(listing_of(sketch).rows)) }
 }
 
 fn Scan.size_of(self, path: Str) -> Int? {

@@ -1,6 +1,6 @@
 import random
 import ./listing { Found }
-import ./samples { compared, find, listing_of, random_sketch, tree_of }
+import ./samples { compared, find, listing_of, paths_in, random_sketch, tree_of }
 
 fn exact(bytes: Int) -> Growth { Growth { bytes, is_exact: true } }
 
@@ -106,16 +106,6 @@ test "a folder's growth is that of the files that both scans could see" (before:
 }
 
 // This model is for any two trees. It works on their listings, one path at a time.
-fn paths_in(sketch: Str) -> Map<Text, Found> {
-  var paths = Map<Text, Found>(), names = List<Text>()
-  for row in listing_of(sketch).rows {
-    names.truncate(row.depth - 1)
-    names.push(row.name)
-    paths["/{names.join("/")}"] = row.found
-  }
-
-  paths
-}
 
 // Returns the size of the file at a path, 0 if there's no file, or none if the scan can't tell.
 fn size_at(paths: Map<Text, Found>, path: Str) -> Int? {
@@ -148,5 +138,7 @@ test "each item's growth is that of the paths that both scans can tell about" (s
   var rng = random.new(seed)
   before = random_sketch(edit rng, 4)
   now = random_sketch(edit rng, 4)
-  expect_paths_model(compared(before, now), "", paths_in(before), paths_in(now))
+  paths_before = Map.of_pairs(paths_in(listing_of(before).rows, "/"))
+  paths_now = Map.of_pairs(paths_in(listing_of(now).rows, "/"))
+  expect_paths_model(compared(before, now), "", paths_before, paths_now)
 }

@@ -2,7 +2,7 @@
 import json
 import random
 import ./growth
-import ./listing { Listing, Row }
+import ./listing { Found, Listing, Row }
 import ./tree { Node }
 
 // Reads a sketch such as "docs/a=10 docs/b=? empty/ locked? skipped!". Each word is a file and its
@@ -15,7 +15,7 @@ pub fn listing_of(sketch: Str) -> Listing {
     names = path.trim_suffix("/").split('/').list()
     for index, name in names {
       if previous.first_items(index + 1) == names[..index + 1] { continue }
-      found: listing.Found = if name.ends_with("?") {
+      found: Found = if name.ends_with("?") {
         :unreadable
       } else if name.ends_with("!") {
         :skipped
@@ -39,6 +39,18 @@ pub fn listing_of(sketch: Str) -> Listing {
 }
 
 pub fn tree_of(sketch: Str) -> Node { listing_of(sketch).to_tree() }
+
+// Returns each row's path, as in "docs/a" after the prefix, and what was found there.
+pub fn paths_in(rows: [Row], prefix: Str = "") -> List<(Text, Found)> {
+  var paths = List<(Text, Found)>(), names = List<Text>()
+  for row in rows {
+    names.truncate(row.depth - 1)
+    names.push(row.name)
+    paths.push((prefix + names.join("/"), row.found))
+  }
+
+  paths
+}
 
 pub fn find(top: Node, path: Str) -> Node {
   var node = top

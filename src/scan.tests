@@ -4,7 +4,7 @@ import system { FakeDisk }
 import unix
 import ./growth
 import ./labels
-import ./samples { all_nodes, listing_of, random_names, random_sketch }
+import ./samples { all_nodes, listing_of, paths_in, random_names, random_sketch }
 
 with Fs, Disk, FileInfo, FileControl = FakeDisk.new()
 
@@ -223,18 +223,6 @@ test "skipping in a scan is the same as skipping in its listing" (seed: u64) {
   expect scan("top", names, _ => {}).rows == skip.leave_out(scan("top", Set(), _ => {}), names).rows
 }
 
-// Each row's path, as in "top/a/b", and what was found there.
-fn by_path(listed: [Row]) -> Map<Text, Found> {
-  var found = Map<Text, Found>(), names: List<Text> = ["top"]
-  for row in listed {
-    names.truncate(row.depth)
-    names.push(row.name)
-    found[names.join("/")] = row.found
-  }
-
-  found
-}
-
 fn is_below(path: Str, folder: Str) -> Bool { path.starts_with("{folder}/") }
 
 fn on_disk(path: Str) -> Path { system.any_path(path) }
@@ -282,7 +270,7 @@ test "whatever changes during a scan, just the subfolders that left around it ar
   var rng = random.new(seed)
   fill_with_unique_files(edit rng, "top", 3)
   names = if rng.chance(0.3) { random_names(edit rng) } else { Set<Text>() }
-  before = by_path(scan("top", names, _ => {}).rows)
+  before = Map.of_pairs(paths_in(scan("top", names, _ => {}).rows, "top/"))
   paths = before.keys()
 
   // The changes come as the scan reaches this row, so it's inside each folder around that.
@@ -304,7 +292,7 @@ test "whatever changes during a scan, just the subfolders that left around it ar
   })
 
   expect Fs.files.has("changed") and scanned.to_tree() succeeds
-  after = by_path(scanned.rows)
+  after = Map.of_pairs(paths_in(scanned.rows, "top/"))
   for path, found in before {
     if leaving.any(left => is_below(path, left)) {
       expect not after.has(path)

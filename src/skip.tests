@@ -1,6 +1,5 @@
 import random
-import ./listing { Found }
-import ./samples { listing_of, random_names, random_sketch }
+import ./samples { listing_of, paths_in, random_names, random_sketch }
 
 fn skipping(sketch: Str, names: [Text]) -> Listing { leave_out(listing_of(sketch), Set.of(names)) }
 
@@ -15,25 +14,15 @@ test "an unreadable folder is left out, but not a file or what may be one" {
     == listing_of("a/it! b/it! c/it=2 d/it=? e/it! e/z=4")
 }
 
-fn paths_in(saved: Listing) -> List<(List<Text>, Found)> {
-  var paths = List<(List<Text>, Found)>(), path = List<Text>()
-  for row in saved.rows {
-    path.truncate(row.depth - 1)
-    path.push(row.name)
-    paths.push((path, row.found))
-  }
-
-  paths
-}
-
 test "just the files with no named folder in their paths are kept, each once" (seed: u64) {
   var rng = random.new(seed)
   whole = listing_of(random_sketch(edit rng, 4))
   names = random_names(edit rng)
   kept = leave_out(whole, names)
-  expect paths_in(kept).filter(((_, found)) => found is :file(_))
-    == paths_in(whole).filter(((path, found)) => {
-      found is :file(_) and not path[..path.size - 1].any(name => names.has(name))
+  expect paths_in(kept.rows).filter(((_, found)) => found is :file(_))
+    == paths_in(whole.rows).filter(((path, found)) => {
+      parts = path.split('/').list()
+      found is :file(_) and not parts[..parts.size - 1].any(name => names.has(name))
     })
 
   expect kept.to_tree() succeeds

@@ -286,7 +286,6 @@ test "no screen says that something couldn't be read, if it was only skipped" (s
   var session = ui.Session.new((80, 24))
   for key in ["t", "c", "c"] + List.filled_by(8, _ => keys[rng.below(keys.size)]) {
     session.send_keys(key, uses_alt: false)
-    frame = session.render((edit provider) => with ui.View = edit provider { view.show(edit app) })
-    expect not frame.text().contains("read")
+    expect not view.draw(edit session, edit app).text().contains("read")
   }
 }

@@ -5,10 +5,14 @@ import ./tree
 
 fn app_for(sketch: Str) -> App { App.new(tree_of(sketch)) }
 
+pub fn draw(edit session: ui.Session, edit app: App) -> tui.Frame {
+  session.render((edit provider) => with ui.View = edit provider { show(edit app) })
+}
+
 fn render(take app: App, keys: Str = "", size: (Int, Int) = (48, 13)) -> tui.Frame {
   var session = ui.Session.new(size)
   session.send_keys(keys, uses_alt: false)
-  session.render((edit provider) => with ui.View = edit provider { show(edit app) })
+  draw(edit session, edit app)
 }
 
 const drive = "docs/a.txt=3000 docs/b.txt=2000 film.mp4=4000 {many_files(9, 100)} locked?"
@@ -104,9 +108,9 @@ test "the screen doesn't depend on the size that the terminal had before" (
   var app = app_for("the_first_long_name/the_second_long_name/third/a=1 b=1")
   var session = ui.Session.new((1 + Int(earlier.0 % 100), 4 + Int(earlier.1 % 30)))
   session.send_keys(keys)
-  _ = session.render((edit provider) => with ui.View = edit provider { show(edit app) })
+  _ = draw(edit session, edit app)
   session.resize(size)
-  resized = session.render((edit provider) => with ui.View = edit provider { show(edit app) })
+  resized = draw(edit session, edit app)
   expect resized.text() == render(app, size: size).text()
 }
 
