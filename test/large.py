@@ -1,10 +1,10 @@
 #!/usr/bin/env python3
 # Runs the built program, PROGRAM, on listings of a million items and on a very deep real folder.
-import fcntl, json, os, pty, re, select, struct, subprocess, termios, time
+import json, os, re, subprocess, time
+from terminal import PATIENCE, Terminal
 
 PROGRAM = os.environ["PROGRAM"]
 MAX_LEVELS = 10_000
-PATIENCE = 120  # seconds
 
 
 def words_in(output):
@@ -15,34 +15,22 @@ def words_in(output):
 
 def play(arguments, steps):
     """Types each step's keys, waits for its text to be drawn, and then quits."""
-    ours, theirs = pty.openpty()
-    fcntl.ioctl(theirs, termios.TIOCSWINSZ, struct.pack("HHHH", 60, 200, 0, 0))
-    child = subprocess.Popen([PROGRAM, *arguments], stdin=theirs, stdout=theirs, stderr=theirs)
-    os.close(theirs)
-    try:
+    with Terminal([PROGRAM, *arguments]) as terminal:
         for keys, text in steps:
             started, drawn = time.monotonic(), b""
-            os.write(ours, keys.encode())
+            terminal.type(keys)
 
             # Only changes are sent, so Ctrl-L asks for the whole screen after a key.
             if keys:
-                os.write(ours, b"\x0c")
+                terminal.type("\x0c")
             while text not in words_in(drawn):
-                is_ready = select.select([ours], [], [], PATIENCE)[0]
-                assert is_ready, f"no {text!r} in {words_in(drawn)[-300:]!r}"
-                drawn += os.read(ours, 1 << 16)
+                output = terminal.read()
+                assert output, f"no {text!r} in {words_in(drawn)[-300:]!r}"
+                drawn += output
             print(f"{time.monotonic() - started:5.2f} s  {text}")
 
-        os.write(ours, b"q")
-        try:
-            while select.select([ours], [], [], PATIENCE)[0] and os.read(ours, 1 << 16):
-                pass
-        except OSError:  # This is how Linux says that the other end has closed.
-            pass
-        assert child.wait(PATIENCE) == 0
-    finally:
-        child.kill()
-        os.close(ours)
+        terminal.type("q")
+        assert terminal.finish()[0] == 0
 
 
 def report(path, since, *options):

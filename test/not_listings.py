@@ -1,27 +1,17 @@
 #!/usr/bin/env python3
 # Checks that the built program, PROGRAM, refuses large files that aren't listings in little memory.
-import os, pty, select, subprocess
+import os
+from terminal import Terminal
 
 PROGRAM = os.environ["PROGRAM"]
 MAX_MEMORY = 50_000_000  # bytes
-PATIENCE = 120  # seconds
 
 
 def run(command):
     """Runs it on a terminal, and returns its exit code, what it said and its peak memory."""
-    ours, theirs = pty.openpty()
-    child = subprocess.Popen(command, stdin=theirs, stdout=theirs, stderr=theirs)
-    os.close(theirs)
-    said = b""
-    try:
-        while select.select([ours], [], [], PATIENCE)[0]:
-            said += os.read(ours, 1 << 16)
-        child.kill()
-    except OSError:  # This is how Linux says that the other end has closed.
-        pass
-    _, status, usage = os.wait4(child.pid, 0)
-    os.close(ours)
-    return os.waitstatus_to_exitcode(status), said.decode(), usage.ru_maxrss * 1024
+    with Terminal(command) as terminal:
+        code, said, memory = terminal.finish()
+    return code, said.decode(), memory
 
 
 def write(file, start, size):
