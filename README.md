@@ -1,34 +1,58 @@
 # Disk Space Treemap
 
-Shows a folder in the terminal as nested rectangles whose areas follow file sizes. Given an older
-listing, it colors what grew and jumps to the deepest folder that explains most of it, and it
-can list what grew, shrank and moved.
+When a drive is full and nobody knows what grew, this program finds out. It shows a folder in the
+terminal as nested rectangles whose areas follow file sizes. Given a listing that you saved earlier,
+it colors what grew, jumps to the deepest folder that explains most of it, and can list what grew,
+shrank and moved.
 
-Build it with `stet build -o treemap`, and then:
+## An example
+Build it with `stet build -o treemap`. These commands then make a small folder, save a listing of
+it, grow one file by 2,000 bytes, and ask what changed:
 
-    ./treemap src                              # scan a folder and show it
-    ./treemap src --save monday.json           # save a listing and exit, with no terminal needed
-    ./treemap monday.json                      # show a saved listing
-    ./treemap src --since monday.json          # show what has grown since then
-    ./treemap src --since monday.json --report # print the list of changes, with no terminal needed
-    ./treemap src --skip .snapshot             # leave out every folder with that name
+    mkdir -p drive/docs drive/video
+    head -c 3000 /dev/zero > drive/docs/a.txt
+    head -c 6000 /dev/zero > drive/video/clip.mp4
+    ./treemap drive --save monday.json
+    head -c 5000 /dev/zero > drive/docs/a.txt
+    ./treemap drive --since monday.json --report
 
-A listing can stand in for the folder with `--since` too. Save one each night, and there's always
-something to compare with.
+They print one line:
 
-    /drive/                                  ≥9.9 kB
-    ╔docs/ 5.0 kB═════════╗┌film.mp4─────────┐┌×9──┐
-    ║┌a.txt──────┐┌b.txt─┐║│                 ││    │
-    ║│           ││      │║│                 ││    │
-    ║│           ││      │║│                 ││900B│
-    ║│  3.0 kB   ││2.0 kB│║│     4.0 kB      ││    │
-    ║│           ││      │║│                 ││    │
-    ║│           ││      │║│                 │└────┘
-    ║│           ││      │║│                 │┌?lo…┐
-    ║└───────────┘└──────┘║│                 ││░░░░│
-    ╚═════════════════════╝└─────────────────┘└────┘
-    docs/  5,000 bytes in 2 files
+    grew	2000	docs/
 
+To see it on the map, run `./treemap drive --since monday.json`. The map opens in docs/, since that
+explains the growth. Press `t` for the top folder, and `q` to quit. The top looks like this, but in
+color, and with your folder's full path and your listing's time:
+
+    /drive/                                                     11.0 kB  +2.0 kB
+    ┌video/ 6.0 kB──────────────────────────┐╔▲docs/ 5.0 kB +2.0 kB════════════╗
+    │┌clip.mp4─────────────────────────────┐│║┌▲a.txt─────────────────────────┐║
+    ││                                     ││║│                               │║
+    ││               6.0 kB                ││║│            5.0 kB             │║
+    ││                                     ││║│            +2.0 kB            │║
+    ││                                     ││║│                               │║
+    │└─────────────────────────────────────┘│║└───────────────────────────────┘║
+    └───────────────────────────────────────┘╚═════════════════════════════════╝
+    docs/  5,000 bytes in 1 file
+    Grew by 2.0 kB since 2027-01-04 09:00 UTC
+    ←↑↓→ move  enter zoom in  esc zoom out  t top  g growth  c changes  q quit
+
+## Commands
+    ./treemap drive                              # scan a folder and show it
+    ./treemap drive --save monday.json           # save a listing and exit
+    ./treemap monday.json                        # show a saved listing
+    ./treemap drive --since monday.json          # show what has grown since then
+    ./treemap drive --since monday.json --report # print the list of changes and exit
+    ./treemap drive --skip .snapshot             # leave out every folder with that name
+
+The first argument is called PATH below. Except with `--save`, it can be a listing in place of a
+folder. Save one each night, and there's always something to compare with.
+
+The map needs a terminal as both its input and its output, but `--save` and `--report` need none.
+`--report` needs `--since`, and `--save` can't have it. The exit code is 0 for success,
+whatever a report lists, 1 for a failure, 2 for a wrong command line and 130 after Ctrl-C.
+
+## The map
 | Key | What it does |
 |-|-|
 | arrows | move to the neighboring rectangle |
@@ -43,7 +67,7 @@ something to compare with.
 |-|-|-|
 | `▲` | amber to red | grew, and the redder, the more of it is new |
 | `▼` | blue | shrank |
-| `?` | violet | unknown: a scan couldn't read it or something in it, or only the older one skipped that |
+| `?` | violet | unknown: a scan didn't see all of it, because something couldn't be read, left during the scan or was skipped by only the older one |
 | `?▲` | amber to red | grew in the part that both scans saw |
 | `×9`, `9 small items` | | files and folders too small to draw. Zoom in to see them |
 

@@ -1,4 +1,5 @@
 // A Session runs the view with no terminal.
+import time
 import ./comparison { Snapshot }
 import ./samples { many_files, tree_of }
 import ./tree
@@ -14,6 +15,8 @@ fn render(take app: App, keys: Str = "", size: (Int, Int) = (48, 13)) -> tui.Fra
   session.send_keys(keys, uses_alt: false)
   draw(edit session, edit app)
 }
+
+const readme: [u8] = embed "../README.md"
 
 const drive = "docs/a.txt=3000 docs/b.txt=2000 film.mp4=4000 {many_files(9, 100)} locked?"
 
@@ -33,6 +36,16 @@ test "the map shows nested boxes, the gathered block and what's unknown" {
     docs/  5,000 bytes in 2 files
     ←↑↓→ move  enter zoom in  esc zoom out  t top  …
     """
+}
+
+test "README.md's picture is the top of its example's map" {
+  monday = time.parse("2027-01-04T09:00:00Z") else panic("it's a time")
+  now = Snapshot { top: tree_of("docs/a.txt=5000 video/clip.mp4=6000"), scanned: monday + 1m }
+  older = Snapshot { top: tree_of("docs/a.txt=3000 video/clip.mp4=6000"), scanned: monday }
+  app = App.comparing(Comparison.of(now, older))
+  expect render(app).text().starts_with("/drive/docs/ ")
+  lines = render(app, "t", (76, 12)).text().lines()
+  expect readme.contains(lines.map(line => "    {line.trim_end()}\n").join(""))
 }
 
 test "a sliver that holds the small files is still labeled" {

@@ -1,12 +1,11 @@
 #!/usr/bin/env python3
 # Runs README.md's nightly job with the built program, PROGRAM, and stand-ins for mail and date.
 # All that's changed in it is where /drive is.
-import os, re, shutil, subprocess, tempfile, textwrap
+import os, shutil, subprocess, tempfile
 from pathlib import Path
+from readme import CODE_BLOCKS
 
 PROGRAM = os.environ["PROGRAM"]
-README = (Path(__file__).resolve().parent.parent / "README.md").read_text()
-CODE_BLOCKS = re.findall(r"(?m)^    .*\n(?:\n*    .*\n)*", README)
 [JOB] = [block for block in CODE_BLOCKS if "| mail" in block]
 
 
@@ -19,7 +18,7 @@ class Machine:
         for folder in [self.home, self.drive / "docs", self.drive / ".snapshot", self.top / "bin"]:
             folder.mkdir(parents=True)
         self.write("docs/a.txt", 3000)
-        self.command("job", textwrap.dedent(JOB).replace("/drive", str(self.drive)))
+        self.command("job", JOB.replace("/drive", str(self.drive)))
         self.command("treemap", 'exec "$PROGRAM" "$@"')
         self.command("mail", f'cat > "{self.top}/mailed"')
         assert self.night()[0] == 0
