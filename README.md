@@ -49,7 +49,7 @@ The first argument is called PATH below. Except with `--save`, it can be a listi
 folder. Save one each night, and there's always something to compare with.
 
 The map needs a terminal as both its input and its output, but `--save` and `--report` need none.
-`--report` needs `--since`, and `--save` can't have it. The exit code is 0 for success,
+`--report` needs `--since`, and `--save` can't be used with either. The exit code is 0 for success,
 whatever a report lists, 1 for a failure, 2 for a wrong command line and 130 after Ctrl-C.
 
 ## The map
@@ -94,6 +94,9 @@ it, and not yet on a line, is at least 5% of its group.
 | `elsewhere` | what's left, including the losses of a folder that a scan couldn't wholly read |
 | `unknown` | a scan couldn't read something, or only the older one skipped it, so changes may be missing |
 
+A file has moved if it's known to be gone from one path and known to be new at another, with the same
+name and size. Where several match, as many as possible are paired, in order of path.
+
 `--report` prints the same lines, with tabs between the group, the exact bytes, the path and any
 mark. The top is `./`, and an empty list prints nothing. A name is escaped with `\\`, `\t`, `\n` and
 `\r`, and `\xhh` for each byte of any other control character or of what isn't UTF-8.
@@ -101,16 +104,6 @@ mark. The top is `./`, and an empty list prints nothing. A name is escaped with 
 There's a warning if the `--since` listing is the newer of the two, if it's of another path, and if it
 skipped a folder that's now shown. Each one that applies is shown above the map and the list, or
 goes to standard error with `--report`.
-
-**A move is a guess.** A file has moved if it's known to be gone from one path and known to be new
-at another, with the same name and size. No contents are compared, so:
-- Unrelated files with one name and size look like a move, which hides a real gain and a real loss.
-- A file that was moved and also renamed or changed in size is a loss and a gain. Within one folder
-  those cancel, so a plain rename isn't listed.
-- Where several match, they're paired in order of path, so a copy can be taken for the one that
-  moved, and the amount that the jump says was moved in can be off.
-- A move from a place that can't be read now, or couldn't be before, looks like growth. A move to
-  such a place looks like a loss.
 
 ## A nightly job
 Save this as a script, put `treemap` on its PATH, and give it your own drive and address. It leaves
@@ -147,8 +140,6 @@ out the drive's own copies, and a folder that can never be read.
   second run on one date replaces that date's listing. None is ever deleted.
 - The mail has every error and warning with the report, so an empty one means that nothing changed.
 - The job fails if the scan, the report or `mail` does.
-- A drive that isn't mounted looks empty, so that night's mail has all of it as `shrank`. Delete
-  that night's listing, or the next mail will have all of it as `grew`.
 
 ## Skipping folders
 `--skip NAME` leaves out every folder with that name, at any depth. Give it once for each name, with
@@ -170,10 +161,6 @@ With `--since`, the two scans needn't have skipped the same folders:
 | by `--skip`, or when PATH was saved | it's left out of both, so it hasn't shrunk or been removed |
 | only in the older listing | it's shown, its growth is unknown, and a warning names it |
 
-A listing keeps nothing for a name that matched no folder. So if the last folder of that name has
-really gone, comparing two saved listings reports it as removed, unless the older one skipped it too
-or you give `--skip` again.
-
 ## If the drive changes during a scan
 **If a subfolder leaves a folder while the scan is inside that folder, it's unknown** under its old
 name, with nothing in it, as a denied folder is. It leaves if it's renamed, moved or deleted, even if
@@ -181,7 +168,60 @@ something else takes its name. The scan is inside PATH throughout, and inside an
 it has finished all that's below it. Files that come or go, new folders and skipped folders make
 nothing unknown.
 
-These still go unnoticed:
+## Saving
+`--save` replaces its file whole or not at all. It succeeds even if some items couldn't be read, and
+says how many it saved as unknown.
+
+It writes an ordinary file only if that doesn't exist yet, is empty or is a listing. Any other, or
+one that it can't read, is left as it was, and it exits with 1 before it scans. The file is judged
+again when the scan ends. A link is judged by what it points to. No flag forces it, so delete the
+file if you mean to lose it.
+
+A file counts as a listing if it reads as one up to the end of its first row, or of its last field
+if it has no rows. Spacing and the order of fields don't matter. A file that's cut short before that
+counts too, so long as it has its first field's name.
+
+It also exits with 1 before it scans, and says why, if the save couldn't succeed, as when the file is
+a folder, or is in one that doesn't exist or that you can't write to. To find that out, it begins a
+save and gives it up, which leaves nothing behind.
+
+## Limits
+### Sizes
+- **A file's size is its length.** A sparse file counts in full, and a file with hard links counts
+  under each name, so a total can be more than the disk has in use, or than deleting would free.
+- **The space that folders themselves take isn't counted.**
+- **A folder 10,000 levels down isn't entered,** and is unknown.
+- **A drive that isn't mounted looks empty,** so that night's mail has all of it as `shrank`. Delete
+  that night's listing, or the next mail will have all of it as `grew`.
+
+### Listings
+- **It only opens its own listings,** and not the output of `du`. So you can only compare with a day
+  on which you ran `--save`.
+- **A listing has no checksum.** One that's cut short or isn't a tree won't open, but a changed
+  digit or name goes unnoticed, and can show growth that never happened.
+- **A listing from an earlier version** shows a file that it couldn't measure with a folder's slash.
+  `--skip` takes it for a folder too. An earlier version can't open a new listing that has such a
+  file, or a skipped folder.
+- **A listing keeps nothing for a `--skip` name that matched no folder.** So if the last folder of
+  that name has really gone, comparing two saved listings reports it as removed, unless the older
+  one skipped it too or you give `--skip` again.
+
+### Growth and moves
+- **On the map, growth is net, and matched by path.** Removals hide as much growth, and if the total
+  didn't grow, the jump stays at the top. A rename or a move looks like a removal and an addition,
+  so the jump can blame the new name. Its line then says how much was moved in, and the list of
+  changes keeps these apart.
+- **A move is a guess,** since no contents are compared. Unrelated files with one name and size look
+  like a move, which hides a real gain and a real loss. Where several match, a copy can be taken for
+  the one that moved, and the amount that the jump says was moved in can be off.
+- **A file that was moved and also renamed or changed in size** is a loss and a gain. Within one
+  folder those cancel, so a plain rename isn't listed.
+- **A move from a place that can't be read** now, or couldn't be before, looks like growth. A move to
+  such a place looks like a loss.
+- **A move into or out of a skipped folder** is a loss or a gain, since nothing in there is seen.
+
+### Changes during a scan
+These go unnoticed:
 - **A folder that's moved while the scan isn't inside the folder that held it.** The scan goes in
   order of name. What moves from a place that it has yet to reach to one that it has already listed
   is missed, and looks removed. What moves the other way is counted twice.
@@ -198,44 +238,26 @@ These still go unnoticed:
 On a disk that doesn't keep a folder's inode, or where one is mounted during the scan, a subfolder
 can seem to have left when its folder has only gained or lost another item. It's then unknown.
 
-## What `--save` replaces
-It writes an ordinary file only if that doesn't exist yet, is empty or is a listing. Any other, or
-one that it can't read, is left as it was, and it exits with 1 before it scans. A link is judged by
-what it points to. No flag forces it, so delete the file if you mean to lose it.
+### What `--save` can lose or refuse
+- **Any listing is replaced without a question,** whichever folder it's of. So typing `--save` for
+  `--since` loses the older listing.
+- **Only a file's beginning is judged.** A listing that's damaged there is refused like any other
+  file, so a nightly job fails until you delete it. A file that does begin as a listing is replaced
+  whatever comes after, even notes that you've added.
+- **What another program puts in the file** while the listing is being written is lost.
+- **A full disk is only an error at the end,** after the scan.
+- **A save that's interrupted can leave a hidden file,** until the next save of that name.
+- **It can't write to a named pipe.** `--save /dev/stdout` works.
 
-It also exits with 1 before it scans, and says why, if the save couldn't succeed, as when FILE is a
-folder, or is in one that doesn't exist or that you can't write to. To find that out, it begins a
-save and gives it up, which leaves nothing behind. A full disk is only an error at the end.
+### The terminal
+- **Backspace does nothing** on a terminal that sends it as Ctrl-H. Esc works.
 
-**Any listing is replaced without a question,** whichever folder it's of. So typing `--save` for
-`--since` loses the older listing.
-
-**The rule:** a file is a listing if it reads as one up to the end of its first row, or of its last
-field if it has no rows. Spacing and the order of fields don't matter. A file that's cut short
-before that counts too, so long as it has its first field's name.
-
-**Its limit:** a listing that's damaged within that beginning is refused like any other file, so a
-nightly job fails until you delete it. A file that does begin that way is replaced whatever comes
-after, even notes that you've added.
-
-The file is judged again when the scan ends. What another program puts there after that, while the
-listing is being written, is still lost.
-
-## Limits
-- **It only opens its own listings,** and not the output of `du`. So you can only compare with a day
-  on which you ran `--save`.
-- **A file's size is its length.** A sparse file counts in full, and a file with hard links counts
-  under each name, so a total can be more than the disk has in use, or than deleting would free.
-- **A listing has no checksum.** One that's cut short or isn't a tree won't open, but a changed
-  digit or name goes unnoticed, and can show growth that never happened.
-- **On the map, growth is net, and matched by path.** Removals hide as much growth, and if the total
-  didn't grow, the jump stays at the top. A rename or a move looks like a removal and an addition,
-  so the jump can blame the new name. Its line then says how much was moved in, and the list of
-  changes keeps these apart.
-- **A listing from an earlier version** shows a file that it couldn't measure with a folder's slash.
-  `--skip` takes it for a folder too. An earlier version can't open a new listing that has such a
-  file, or a skipped folder.
-- **A move into or out of a skipped folder** is a loss or a gain, since nothing in there is seen.
+### Time and memory
+Two listings of a million files each open in about a second, or about four if every file has moved,
+in under 600 MB of memory. Skipping folders in them adds about half a second. A file that doesn't
+begin as a listing is refused in under 50 MB, however large it is. One that's damaged past its
+beginning is read whole first, and what comes from a pipe is kept until it's clear whether it's a
+listing.
 
 ## What's proved, and where each proof stops
 Three things are only tested, and the rules below depend on them:
@@ -309,9 +331,3 @@ Given those, these rules are proved:
 Overflow and indexes are checked as it runs, and the proofs are about the calls that return. The
 runtime also denies any file but PATH and those named by `--since` and `--save`, and lets only the
 last be changed.
-
-Two listings of a million files each open in about a second, or about four if every file has
-moved, in under 600 MB of memory. Skipping folders in them adds about half a second.
-A file that isn't a listing by the rule above is refused in under 50 MB, however large it is. One
-that's damaged past its beginning is read whole first, and what comes from a pipe is kept until the
-rule can tell.
