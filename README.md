@@ -259,19 +259,13 @@ begin as a listing is refused in under 50 MB, however large it is. One that's da
 beginning is read whole first, and what comes from a pipe is kept until it's clear whether it's a
 listing.
 
-## What's proved, and where each proof stops
-Three things are only tested, and the rules below depend on them:
-- **The scan:** that it finds each file and its size, and notices what it can't read and a subfolder
-  that leaves. The proofs start from the listing that it makes.
-- **The screen and the keys:** that each key does its job, that the map fits the terminal, and how
-  labels, numbers and colors finally appear, there or in `--report`.
-- **The command line:** which listing is taken as the older, which names are skipped, and the exit
-  codes.
+## What's proved
+The proofs start from the listing that a scan makes, and end before the screen. They rely on the
+scan, the screen and the command line, and on the other jobs under "What's only tested" below.
 
-Given those, these rules are proved:
 - **The rectangles fill the map.** No cell is covered twice, left out or outside it. The same goes
   for the contents that are drawn inside a folder's border. Every rectangle is drawn at its own place
-  and size. That a folder is drawn before its contents, so as not to hide them, is only tested.
+  and size.
 - **The totals are exact.** The top folder has the bytes and the number of the listing's files, and
   each folder has the sum of its contents. A folder's rectangles add up to its bytes, and each of its
   items is in just one of them, as itself or gathered.
@@ -281,53 +275,64 @@ Given those, these rules are proved:
 - **What's unknown is never shown as having shrunk.** If either scan couldn't read all of an item, its
   mark starts with `?`, and it isn't given the blue for shrinking. Unless it was seen to grow, it has
   no `▲` and no change beside its size, and with `--since` it's violet and its change is called
-  unknown. On its rectangle, a size that may be too low has `≥` or reads "unknown". That the line
-  below the map says so too is only tested.
+  unknown. On its rectangle, a size that may be too low has `≥` or reads "unknown".
 - **The jump goes to the deepest folder that explains most of the growth.** That folder grew by more
   than half as much as each folder around it, the top included, and none inside it did. If several
   branches have such a folder, the jump follows one that grew most. If the total didn't grow, it goes
-  to the top. What's selected there, and the line that explains the jump, are only tested.
+  to the top.
 - **The list of changes adds up.** The `grew`, `shrank` and `moved` lines add up to the gains, losses
   and moves that were found. Each move pairs a gone file with a new one of the same name and size.
-  That `grew` less `shrank` is the top's growth is checked on every comparison. Finding the changes
-  and the moves, counting each once and in the right folder, and each line's bytes, path, mark and
-  order are only tested.
 - **The list doesn't blame what couldn't be read.** Where a path is taken as unread in either scan,
   no file at that path counts as new, gone or changed. Only a folder that's taken as wholly read gets
-  a `shrank` line. Working out which those are, and ending the list with `unknown`, are only tested.
+  a `shrank` line.
 - **A folder only gets a line** if it has at least 5% of its group, and isn't directly inside a new or
-  removed folder. That every such folder gets one is only tested.
+  removed folder.
 - **The arrows can reach every outer rectangle** from any other. On a map of 32 cells or more, a
-  gathered block opens into at least two. No move, zoom or resize changes the scan's data. That you
-  can get to every file this way is only tested.
+  gathered block opens into at least two. No move, zoom or resize changes the scan's data.
 - **A listing's text reads back as it was saved.** Each item in it that wasn't skipped keeps its path,
   and its size or its mark as unreadable. Its items are refused if one is in no folder, a folder has
-  a name twice or the total is over 9.2 EB, and never otherwise. Telling a listing from any other
-  file is only tested, both that a good one is let in and that anything else is refused.
+  a name twice or the total is over 9.2 EB, and never otherwise.
 - **Skipping leaves out the named folders, and nothing else.** When it's applied to a listing, each
   named folder loses its contents, and everything else is kept as it was. A skipped folder adds no
   bytes or files, and makes no size "at least". A scan decides to stay out of each named folder, and
-  to enter any other that isn't too deep. These are only tested: that the scan then looks at nothing
-  inside, that skipping is applied to each listing that needs it, that a skipped folder has no
-  rectangle, and comparing scans that skipped different folders.
+  to enter any other that isn't too deep.
 - **Nothing is written without `--save`.** With it, only a finished scan's listing is saved, and only
-  to that file. Its items are checked on every save, as they are when it's opened. That the file then
-  holds the new listing or the old one, whole, is only tested, with kills, power cuts and a failure of
-  each disk call. Before the scan, a save of that same file is tried. That the trial leaves nothing
-  behind, and stops just the saves that couldn't succeed, is only tested.
+  to that file. Before the scan, a save of that same file is tried.
 - **`--save` looks at a file before replacing it,** both before the scan and after it. It only
-  replaces an ordinary file that it took to be empty or a listing. As above, telling that is only
-  tested.
-
-## What else is only tested
-- That areas are close to sizes and shapes are close to square, and which items are gathered.
-- Which warnings are given, and the nightly job, which a test takes from this page and runs.
-- That just folders get a slash. The tests of denied folders and failed calls use a fake disk.
-- That an indented or reordered listing opens, and the memory that it takes to refuse a file.
-- That borders and labels can be seen with 16 colors, and that the screen follows a resize.
-- How much the jump says was moved in.
+  replaces an ordinary file that it took to be empty or a listing.
 
 ## What's checked as it runs
-Overflow and indexes are checked as it runs, and the proofs are about the calls that return. The
-runtime also denies any file but PATH and those named by `--since` and `--save`, and lets only the
-last be changed.
+- Every comparison checks that `grew` less `shrank` is the top's growth.
+- Every save checks the listing's items, as they are checked when it's opened.
+- Overflow and indexes are checked, and the proofs are about the calls that return.
+- The runtime denies any file but PATH and those named by `--since` and `--save`, and lets only the
+  last be changed.
+
+## What's only tested
+- **The scan.** Tests check that it finds each file and its size, that it notices what it can't read
+  and a subfolder that leaves, and that just folders get a slash. The tests of denied folders and
+  failed calls use a fake disk.
+- **The command line.** They check which listing is taken as the older, which names are skipped,
+  which warnings are given, and the exit codes.
+- **The layout.** They check that the map fits the terminal and follows a resize, that areas are
+  close to sizes and shapes are close to square, and which items are gathered. They also check that
+  a folder is drawn before its contents, so as not to hide them.
+- **What finally appears.** They check the labels, numbers and colors, on the screen or in
+  `--report`, that the line below the map says when a size may be too low, and that borders and
+  labels can be seen with 16 colors.
+- **The keys and the jump.** They check that each key does its job, and that you can get to every
+  file by the arrows and zooming. For the jump, they check what's selected, the line that explains
+  it, and how much it says was moved in.
+- **The list of changes.** They check that the changes and moves are found, and that each is counted
+  once and in the right folder. They also check which paths are taken as unread, that every folder
+  which qualifies gets a line, each line's bytes, path, mark and order, and the final `unknown`.
+- **Telling a listing from any other file.** They check that a good one is let in, even if it's
+  indented or reordered, that anything else is refused, and the memory that refusing takes. Both
+  opening and `--save` rely on this.
+- **Skipping.** They check that the scan looks at nothing inside a skipped folder, that it has no
+  rectangle, and that skipping is applied to each listing that needs it. They also compare scans
+  that skipped different folders.
+- **Saving.** They check that the file holds the new listing or the old one, whole, with kills, power
+  cuts and a failure of each disk call. They also check that the trial before the scan leaves
+  nothing behind, and stops just the saves that couldn't succeed.
+- **This page.** Tests take the example and the nightly job from here, and run them.
