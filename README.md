@@ -166,7 +166,7 @@ With `--since`, the two scans needn't have skipped the same folders:
 name, with nothing in it, as a denied folder is. It leaves if it's renamed, moved or deleted, even if
 something else takes its name. The scan is inside PATH throughout, and inside any other folder until
 it has finished all that's below it. Files that come or go, new folders and skipped folders make
-nothing unknown.
+nothing unknown. What the scan can't notice is under "Limits".
 
 ## Saving
 `--save` replaces its file whole or not at all. It succeeds even if some items couldn't be read, and
@@ -191,7 +191,7 @@ save and gives it up, which leaves nothing behind.
   under each name, so a total can be more than the disk has in use, or than deleting would free.
 - **The space that folders themselves take isn't counted.**
 - **A folder 10,000 levels down isn't entered,** and is unknown.
-- **A drive that isn't mounted looks empty,** so that night's mail has all of it as `shrank`. Delete
+- **A drive that isn't mounted looks empty,** so the nightly job mails all of it as `shrank`. Delete
   that night's listing, or the next mail will have all of it as `grew`.
 
 ### Listings
@@ -260,8 +260,8 @@ beginning is read whole first, and what comes from a pipe is kept until it's cle
 listing.
 
 ## What's proved
-The proofs start from the listing that a scan makes, and end before the screen. They rely on the
-scan, the screen and the command line, and on the other jobs under "What's only tested" below.
+The proofs start from the listing that a scan makes, and stop short of what finally appears. They
+rely on the scan, the screen, the command line and the other jobs under "What's only tested".
 
 - **The rectangles fill the map.** No cell is covered twice, left out or outside it. The same goes
   for the contents that are drawn inside a folder's border. Every rectangle is drawn at its own place
