@@ -20,10 +20,7 @@ pub data File { folder: Size, name: Text, bytes: ByteCount }
 pub data Difference { folders: List<Folder> = [], arrived: List<File> = [], gone: List<File> = [] }
 
 // A file and a folder that took each other's place are two items.
-type Item =
-  | arrived(ByteCount)
-  | gone(ByteCount)
-  | folder(name: Text, now: Sighting, before: Sighting)
+type Item = arrived(ByteCount) | gone(ByteCount) | folder(now: Sighting, before: Sighting)
 
 // What may have changed directly in one folder. Each item comes with its path from there, to be
 // sorted by. That's a file's name, or a folder's name and a slash.
@@ -35,22 +32,19 @@ pub fn between(now: Frozen<Node>, before: Frozen<Node>) -> Difference {
   difference
 }
 
-fn Difference.add_folder(
-  edit self,
-  take name: Text,
-  parent: Size?,
-  now: Sighting,
-  before: Sighting,
-) {
+fn Difference.add_folder(edit self, name: Str, parent: Size?, now: Sighting, before: Sighting) {
   Contents { items, change } = contents_of(now, before)
   folder = @folders.size
   is_read = now.exact_bytes() is not none and before.exact_bytes() is not none
   @folders.push(Folder { name, parent, fate: fate_of(now, before), is_read, change })
   for (path, item) in take items {
-    match take item {
+    match item {
       :arrived(bytes) => @arrived.push(File { folder, name: path, bytes })
       :gone(bytes) => @gone.push(File { folder, name: path, bytes })
-      :folder(inner, is_now, was) => @add_folder(inner, folder, is_now, was)
+      :folder(is_now, was) => {
+        inner = is_now.name() else was.name() else panic("a scan saw something in it")
+        @add_folder(inner, folder, is_now, was)
+      }
     }
   }
 }
@@ -82,8 +76,8 @@ fn Contents.add(edit self, name: Str, now: Sighting, before: Sighting) {
   // No file has come, gone or changed at a path that either scan couldn't read.
   claim if is_unread(now) or is_unread(before) {
     @change == old @change
-      and @items.count(item => item.1 is not :folder(_, _, _))
-        == (old @items).count(item => item.1 is not :folder(_, _, _))
+      and @items.count(item => item.1 is not :folder(_, _))
+        == (old @items).count(item => item.1 is not :folder(_, _))
   }
 
   match (now.file_bytes(), before.file_bytes()) {
@@ -100,7 +94,7 @@ fn Contents.add(edit self, name: Str, now: Sighting, before: Sighting) {
   }
 
   if now.children().size + before.children().size > 0 {
-    @items.push(("{name}/", :folder(name, now, before)))
+    @items.push(("{name}/", :folder(now, before)))
   }
 }
 

@@ -20,6 +20,10 @@ spec fn last_named(nodes: [Frozen<Node>], name: Str) -> Frozen<Node>? {
   if last.name == name { last } else { last_named(nodes[..nodes.size - 1], name) }
 }
 
+pub fn Sighting.name(self) -> Str? {
+  if self is :seen(node) { node.name[..] } else { none }
+}
+
 pub fn Sighting.file_bytes(self) -> ByteCount? {
   if self is :seen(node) and node.kind is :file { node.bytes } else { none }
 }
